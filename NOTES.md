@@ -1,0 +1,31 @@
+# Notes
+
+## Open questions
+SPEC.md leaves these open. Each says what the program does today.
+
+- **Is a marker refit a fault?** It may be a morning's suiting up, or the mend for a marker that
+  slipped. The operator has to say which. Either kind counts as a good check from then on, and only
+  a `slipped` one casts doubt on earlier takes.
+- **What of takes shot after a failed check, and before the next good one?** They were shot on
+  equipment known to be faulty, so they are in doubt too.
+- **Does a later good check lift doubt?** No. It shows that the fault was mended, and not that the
+  earlier takes were sound.
+- **Are "acceptable" and "approved" the same?** Yes. The ratings are `best`, `ok` and `reject`, and
+  the first two are approved.
+- **Does a take with a stand-in finish a move?** Yes, if the director approves it. Marker faults go
+  by who was really in the take, and reshoots go by the move's planned cast.
+
+## Rules that must always hold
+1. A take number is never used twice within a move, and a logged take is never lost.
+2. A failed check puts in doubt every take that it affects since the last good check, and leaves
+   alone those from before it.
+3. A marker fault affects only takes with that performer in them. A camera fault affects everyone.
+4. A move is finished only while it has an approved take that is free of doubt. If it has one, we
+   fall back on it, and nobody is called for a reshoot.
+5. Every unfinished move is on the list once, under its cast, and the cast that breaks up first
+   comes first.
+6. What the command says it logged is saved, whole, even if the power fails or two operators log at
+   once.
+
+## Other rules
+- Which takes a check covers goes by the order of logging, and never by the computer's clock.
