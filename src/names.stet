@@ -1,0 +1,27 @@
+// The names of performers and moves, and the casts that performers make up.
+import unicode
+
+// Names are printed in lists and tables, so they can't hold line breaks or terminal escapes.
+pub type Name = Text where is_name(it), "can't be blank or have control characters"
+
+fn is_name(text: Str) -> Bool {
+  not unicode.trim(text).is_empty() and text.chars.all(c => not c.is_unsafe_to_print())
+}
+
+// A cast is in order and has no repeats, so that the same people always make an equal cast.
+pub type Cast = List<Text> where is_cast(it), "needs a performer, and each one once and in order"
+
+fn is_cast(performers: [Text]) -> Bool {
+  performers.size > 0 and every i in 1..performers.size { performers[i - 1] < performers[i] }
+}
+
+// Returns none if there are no performers.
+pub fn cast_of(performers: [Text]) -> Cast? {
+  var members = performers.sorted()
+  members.dedup()
+  Cast.of(members)
+}
+
+expect cast_of(["Tama", "Ana", "Tama"]) == cast_of(["Ana", "Tama"])
+expect cast_of([]) is none
+expect is_name("Māui Pōmare") and not is_name(" ") and not is_name("a\nb")
