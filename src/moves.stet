@@ -1,0 +1,102 @@
+// Moves, their numbered takes, and the choice of which take to use.
+import ./checks { Check, find_fault, is_doubted }
+import ./names { Cast, Name }
+
+// The director's rating. Of two approved takes, the one with the higher rank is used.
+pub table Rating | is_approved: Bool | rank: Int {
+  best           | true              | 2
+  ok             | true              | 1
+  reject         | false             | 0
+}
+
+// `position` is the number of checks that were logged before this take, which ties it to the
+// calibration that it was shot under.
+pub data Take { number: Size, rating: Rating, cast: Cast, position: Size, at: Moment }
+
+// `cast` is who is planned to perform the move. A take has its own, since there may be a stand-in.
+pub type Move { pub readonly name: Name, pub cast: Cast, pub readonly takes: List<Take> = [] }
+  claim every index, recorded in @takes { recorded.number == index + 1 }
+
+  // No take is removed or moved, so its number can't be given out again.
+  claim every method { keeps_takes(old @takes, @takes) }
+
+pub spec fn keeps_takes(before: [Take], after: [Take]) -> Bool {
+  before.size <= after.size and every index in 0..before.size {
+    after[index].number == before[index].number
+      and after[index].position == before[index].position
+      and after[index].at == before[index].at
+  }
+}
+
+pub fn Move.new(name: Name, cast: Cast) -> Move { Move { name, cast } }
+
+// Returns the new take's number.
+pub fn Move.add_take(edit self, rating: Rating, cast: Cast, position: Size, at: Moment) -> Size {
+  claim every earlier in old @takes { earlier.number < result }
+  claim @takes == old @takes + [Take { number: result, rating, cast, position, at }]
+
+  number = @takes.size + 1
+  @takes.push(Take { number, rating, cast, position, at })
+  number
+}
+
+// Every take of this move has its place among these checks.
+pub fn Move.fits(self, checks: [Check]) -> Bool {
+  @takes.all(recorded => recorded.position <= checks.size)
+}
+
+pub spec fn is_usable(recorded: Take, checks: [Check]) -> Bool {
+  recorded.rating is :best | :ok and not is_doubted(checks, recorded.cast, recorded.position)
+}
+
+pub spec fn has_usable_take(move: Move, checks: [Check]) -> Bool {
+  any recorded in move.takes { is_usable(recorded, checks) }
+}
+
+// Returns the number of the take to use, or none if the move isn't finished.
+pub fn Move.pick(self, checks: [Check]) -> Size? {
+  require @fits(checks)
+  claim (result is not none) == has_usable_take(self, checks)
+  claim if result is some(number) {
+    1 <= number <= @takes.size and is_usable(@takes[number - 1], checks)
+  }
+
+  // It's the best rated of the usable takes, and the latest of those.
+  claim if result is some(number) {
+    every other in @takes {
+      if is_usable(other, checks) {
+        if other.rating == @takes[number - 1].rating {
+          other.number <= number
+        } else {
+          other.rating is :ok
+        }
+      }
+    }
+  }
+
+  var picked: Size? = none, rank = 0
+  for index, recorded in @takes {
+    invariant if picked is some(number) { 1 <= number <= index }
+    invariant if picked is some(number) {
+      rank == @takes[number - 1].rating.rank
+    } else {
+      rank == 0
+    }
+
+    invariant every earlier in 0..index {
+      if is_usable(@takes[earlier], checks) {
+        picked is some(number)
+          and (@takes[earlier].rating.rank < rank
+            or (@takes[earlier].rating.rank == rank and earlier < number))
+      }
+    }
+
+    if recorded.rating.is_approved
+        and recorded.rating.rank >= rank
+        and find_fault(checks, recorded.cast, recorded.position) is none {
+      (picked, rank) = (recorded.number, recorded.rating.rank)
+    }
+  }
+
+  picked
+}
