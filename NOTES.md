@@ -29,3 +29,6 @@ SPEC.md leaves these open. Each says what the program does today.
 
 ## Other rules
 - Which takes a check covers goes by the order of logging, and never by the computer's clock.
+- Names match whatever their case and surrounding spaces, and keep their first spelling. Macrons
+  count, so Maui isn't Māui.
+- A departure in the hour that the clocks repeat means the first. One in the hour they skip is refused.

@@ -1,4 +1,5 @@
 // Moves, their numbered takes, and the choice of which take to use.
+import json { Json }
 import ./checks { Check, find_fault, is_doubted }
 import ./names { Cast, Name }
 
@@ -19,6 +20,8 @@ pub type Move { pub readonly name: Name, pub cast: Cast, pub readonly takes: Lis
 
   // No take is removed or moved, so its number can't be given out again.
   claim every method { keeps_takes(old @takes, @takes) }
+
+pub Move is Json
 
 pub spec fn keeps_takes(before: [Take], after: [Take]) -> Bool {
   before.size <= after.size and every index in 0..before.size {

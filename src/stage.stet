@@ -1,0 +1,76 @@
+// All that the stage has logged. Doubt and picks aren't kept here. They're worked out afresh from
+// the takes and the checks, so they can't go stale.
+import json { Json }
+import unicode
+import ./checks { Check }
+import ./moves { Move, keeps_takes }
+import ./names { Cast, Name, cast_of }
+
+pub type Stage {
+  pub readonly departures: Map<Text, Moment> = Map(),
+  pub readonly moves: List<Move> = [],
+  pub readonly checks: List<Check> = [],
+}
+  claim every move in @moves { move.fits(@checks) }
+  claim every move in @moves { move.cast.all(performer => @departures.has(performer)) }
+
+  // Nothing removes a move or a take, so no take number is ever free again.
+  claim every method { keeps_moves(old @moves, @moves) }
+
+pub Stage is Json { is_saved = true }
+
+spec fn keeps_moves(before: [Move], after: [Move]) -> Bool {
+  before.size <= after.size and every index in 0..before.size {
+    after[index].name == before[index].name and keeps_takes(before[index].takes, after[index].takes)
+  }
+}
+
+// Why the stage won't do what it was asked.
+pub type Refusal = unknown_performer(Text) | no_cast | no_such_time
+
+pub fn Stage.new() -> Stage { Stage {} }
+
+fn Stage.find_performer(self, typed: Str) -> Text? {
+  key = unicode.name_key(typed)
+  for performer, _ in @departures {
+    if unicode.name_key(performer) == key { return performer }
+  }
+
+  none
+}
+
+// Returns the name as it was first written. An unknown name is refused, since a misspelled one
+// would hide a take from that performer's marker faults.
+pub fn Stage.performer(self, typed: Str) -> Text {
+  claim if succeeds { @departures.has(result) }
+
+  @find_performer(typed) else fail Refusal.unknown_performer(typed)
+}
+
+fn Stage.cast(self, typed: [Text]) -> Cast {
+  cast_of(typed.map(name => @performer(name))) else fail Refusal.no_cast
+}
+
+fn Stage.find_move(self, typed: Str) -> Size? {
+  key = unicode.name_key(typed)
+  @moves.find_where(move => unicode.name_key(move.name) == key)
+}
+
+// Adds a performer, or changes when one leaves. Returns the name as it was first written.
+pub fn Stage.set_departure(edit self, typed: Name, leaves: Moment) -> Text {
+  performer = @find_performer(typed) else unicode.trim(typed)
+  @departures[performer] = leaves
+  performer
+}
+
+// Adds a move, or changes who is to perform it. Returns its index.
+pub fn Stage.plan_move(edit self, typed: Name, performers: [Text]) -> Size {
+  cast = @cast(performers)
+  if @find_move(typed) is some(index) {
+    @moves[index].cast = cast
+    return index
+  }
+
+  @moves.push(Move(unicode.trim(typed), cast))
+  @moves.size - 1
+}
