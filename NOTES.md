@@ -32,3 +32,5 @@ SPEC.md leaves these open. Each says what the program does today.
 - Names match whatever their case and surrounding spaces, and keep their first spelling. Macrons
   count, so Maui isn't Māui.
 - A departure in the hour that the clocks repeat means the first. One in the hour they skip is refused.
+- A take needs its move and its performers to have been added first, so that a typo can't start a
+  second run of numbers, or hide a take from a marker fault.

@@ -1,7 +1,9 @@
 // The commands: what each does to the stage, and what it answers.
 import cli
 import time
+import ./moves { Rating }
 import ./names { Name }
+import ./report
 import ./stage { Refusal, Stage }
 import ./stage_time
 
@@ -9,11 +11,13 @@ pub type Command =
   // add a performer, or change when they leave (YYYY-MM-DD HH:MM, New Zealand time)
   | performer(name: Name, date: time.Date, time: time.TimeOfDay)
   | move(name: Name, performers: List<Text>)  // add a move to shoot, or change its cast
+  // log a take as best, ok or reject, with its cast if that isn't the planned one
+  | log_take(move: Text, rating: Rating, performers: List<Text>)
 
-pub Command is cli.Cli
+pub Command is cli.Cli { log_take as "take" }
 
 // Carries out a command, and returns the text to print.
-pub fn apply(edit stage: Stage, command: Command) -> Text {
+pub fn apply(edit stage: Stage, command: Command, now: Moment) -> Text {
   match command {
     :performer(name, date, time_of_day) => {
       leaves = stage_time.to_moment(date, time_of_day) else fail Refusal.no_such_time
@@ -22,7 +26,12 @@ pub fn apply(edit stage: Stage, command: Command) -> Text {
     }
     :move(name, performers) => {
       move = stage.moves[stage.plan_move(name, performers)]
-      "{move.name} is planned for {move.cast.join(" + ")}.\n"
+      "{move.name} is planned for {report.cast_text(move.cast)}.\n"
+    }
+    :log_take(move, rating, performers) => {
+      index = stage.move_index(move)
+      number = stage.log_take(index, rating, performers, now)
+      report.logged_take(stage, index, number)
     }
   }
 }
@@ -30,6 +39,7 @@ pub fn apply(edit stage: Stage, command: Command) -> Text {
 pub fn explain(refusal: Refusal) -> Text {
   match refusal {
     :unknown_performer(name) => "no performer is called {name}. Add one with `retake performer`"
+    :unknown_move(name) => "no move is called {name}. Add one with `retake move`"
     :no_cast => "name at least one performer"
     :no_such_time => "New Zealand's clocks never show that time"
   }

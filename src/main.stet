@@ -28,10 +28,11 @@ fn load(saved: [u8]?, command: Command) -> Stage {
 // Returns the answer once the change is safely on the disk. Other runs wait meanwhile, so two
 // operators can't be given the same take number.
 fn run(log: Path, command: Command) -> Text {
+  now = Clock.now()
   var answer = ""
   io.update(log, saved => {
     var stage = load(saved, command)
-    answer = commands.apply(edit stage, command)
+    answer = commands.apply(edit stage, command, now)
     "{json.pretty(json.encode(stage))}\n".into_bytes()
   })
 

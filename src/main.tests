@@ -1,5 +1,6 @@
 // These tests run the real main on a simulated machine.
-import server/scenarios { CommandResult, read_file, run_command, write_file }
+import tasks
+import server/scenarios { CommandResult, read_file, run_command, start_command, write_file }
 
 // Runs a command that has to succeed, and returns what it printed.
 fn retake(arguments: Str) -> Text {
@@ -66,5 +67,55 @@ test "a damaged log is reported and never replaced" with scenarios {
     outcome = run_command("performer Ana 2099-01-16 18:00")
     expect outcome.exit_code == 3 and outcome.stderr.contains("the log is damaged")
     expect read_file("retake.json") == damaged
+  })
+}
+
+test "each move numbers its own takes, and an approved one finishes it" with scenarios {
+  with_stage(() => {
+    expect retake("take walk reject") == "walk take 1: reject, with Ana.\nwalk is still to shoot.\n"
+    expect retake("take duel ok")
+      == "duel take 1: ok, with Ana + Tama.\nduel is finished, with take 1.\n"
+    expect retake("take WALK best")
+      == "walk take 2: best, with Ana.\nwalk is finished, with take 2.\n"
+    expect retake("take walk ok tama")
+      == "walk take 3: ok, with Tama (planned for Ana).\nwalk is finished, with take 2.\n"
+  })
+}
+
+test "planning a move again doesn't start its numbers again" with scenarios {
+  with_stage(() => {
+    _ = retake("take walk reject")
+    _ = retake("move walk Tama")
+    expect retake("take walk reject").starts_with("walk take 2: reject, with Tama.")
+  })
+}
+
+test "a take with a misspelled move, performer or rating is refused" with scenarios {
+  with_stage(() => {
+    expect_error("take wlak ok", 1, "no move is called wlak. Add one with `retake move`")
+    expect_error(
+      "take walk ok Anna",
+      1,
+      "no performer is called Anna. Add one with `retake performer`",
+    )
+    expect run_command("take walk great").exit_code == 2
+  })
+}
+
+test "operators who log at the same time get different numbers" with scenarios {
+  with_stage(() => {
+    answers = tasks.map([1, 2, 3, 4], _ => retake("take walk reject"))
+    expect answers.sorted() == [1, 2, 3, 4].map(number => {
+      "walk take {number}: reject, with Ana.\nwalk is still to shoot.\n"
+    })
+  })
+}
+
+test "a take is kept even if its answer can't be printed" with scenarios {
+  with_stage(() => {
+    process = start_command("take walk ok")
+    process.close_output()
+    expect process.wait_for_exit(1m) == 4
+    expect retake("take walk ok").starts_with("walk take 2")
   })
 }

@@ -3,7 +3,7 @@
 import json { Json }
 import unicode
 import ./checks { Check }
-import ./moves { Move, keeps_takes }
+import ./moves { Move, Rating, keeps_takes }
 import ./names { Cast, Name, cast_of }
 
 pub type Stage {
@@ -26,7 +26,7 @@ spec fn keeps_moves(before: [Move], after: [Move]) -> Bool {
 }
 
 // Why the stage won't do what it was asked.
-pub type Refusal = unknown_performer(Text) | no_cast | no_such_time
+pub type Refusal = unknown_performer(Text) | unknown_move(Text) | no_cast | no_such_time
 
 pub fn Stage.new() -> Stage { Stage {} }
 
@@ -56,6 +56,13 @@ fn Stage.find_move(self, typed: Str) -> Size? {
   @moves.find_where(move => unicode.name_key(move.name) == key)
 }
 
+// An unknown move is refused, since a misspelled one would start its take numbers again from 1.
+pub fn Stage.move_index(self, typed: Str) -> Size {
+  claim if succeeds { result < @moves.size }
+
+  @find_move(typed) else fail Refusal.unknown_move(typed)
+}
+
 // Adds a performer, or changes when one leaves. Returns the name as it was first written.
 pub fn Stage.set_departure(edit self, typed: Name, leaves: Moment) -> Text {
   performer = @find_performer(typed) else unicode.trim(typed)
@@ -71,6 +78,31 @@ pub fn Stage.plan_move(edit self, typed: Name, performers: [Text]) -> Size {
     return index
   }
 
+  // allow(slow-guard): it reads one short name.
   @moves.push(Move(unicode.trim(typed), cast))
   @moves.size - 1
+}
+
+// Logs a take, and returns its number. With no performers, it has the move's planned cast.
+pub fn Stage.log_take(
+  edit self,
+  index: Size,
+  rating: Rating,
+  performers: [Text],
+  now: Moment,
+) -> Size {
+  require index < @moves.size
+  claim if succeeds {
+    every earlier in old @moves[index].takes { earlier.number < result }
+  }
+
+  claim if succeeds {
+    @moves[index].takes.last() is some(logged)
+      and logged.number == result
+      and logged.rating == rating
+      and logged.position == @checks.size
+  }
+
+  cast = if performers.is_empty() { @moves[index].cast } else { @cast(performers) }
+  @moves[index].add_take(rating, cast, @checks.size, now)
 }
