@@ -34,3 +34,5 @@ SPEC.md leaves these open. Each says what the program does today.
 - A departure in the hour that the clocks repeat means the first. One in the hour they skip is refused.
 - A take needs its move and its performers to have been added first, so that a typo can't start a
   second run of numbers, or hide a take from a marker fault.
+- Casts with the same deadline are listed by name, and a cast's moves in the order of planning.
+- A performer who has left stays on the list, marked, and takes with them can still be logged.

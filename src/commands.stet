@@ -13,11 +13,22 @@ pub type Command =
   | move(name: Name, performers: List<Text>)  // add a move to shoot, or change its cast
   // log a take as best, ok or reject, with its cast if that isn't the planned one
   | log_take(move: Text, rating: Rating, performers: List<Text>)
+  | list(performer: Text?)  // print the shots that remain, for everyone or for one performer
 
 pub Command is cli.Cli { log_take as "take" }
 
+// Returns false for a command that only prints, and so needn't save the log.
+pub fn Command.changes_stage(self) -> Bool {
+  match self {
+    :performer(_, _, _) | :move(_, _) | :log_take(_, _, _) => true
+    :list(_) => false
+  }
+}
+
 // Carries out a command, and returns the text to print.
 pub fn apply(edit stage: Stage, command: Command, now: Moment) -> Text {
+  claim if not command.changes_stage() { identical(stage, old stage) }
+
   match command {
     :performer(name, date, time_of_day) => {
       leaves = stage_time.to_moment(date, time_of_day) else fail Refusal.no_such_time
@@ -33,6 +44,7 @@ pub fn apply(edit stage: Stage, command: Command, now: Moment) -> Text {
       number = stage.log_take(index, rating, performers, now)
       report.logged_take(stage, index, number)
     }
+    :list(performer) => report.shot_list(stage, performer.map(name => stage.performer(name)), now)
   }
 }
 

@@ -29,6 +29,12 @@ fn load(saved: [u8]?, command: Command) -> Stage {
 // operators can't be given the same take number.
 fn run(log: Path, command: Command) -> Text {
   now = Clock.now()
+  if not command.changes_stage() {
+    contents = io.read(log) catch io.Error { reason: :missing, .. } { fail NoLog {} }
+    var stage = load(contents, command)
+    return commands.apply(edit stage, command, now)
+  }
+
   var answer = ""
   io.update(log, saved => {
     var stage = load(saved, command)

@@ -119,3 +119,52 @@ test "a take is kept even if its answer can't be printed" with scenarios {
     expect retake("take walk ok").starts_with("walk take 2")
   })
 }
+
+test "the list groups moves by cast, with the earliest departure first" with scenarios {
+  with_stage(() => {
+    _ = retake("move run Ana")
+    _ = retake("move crawl Ana")
+    _ = retake("take run reject")
+    _ = retake("take crawl ok")
+    expect retake("list") == """
+      Ana + Tama (Tama leaves Wed 14 Jan 2099 12:30)
+        duel  next take 1  not shot yet
+
+      Tama (leaves Wed 14 Jan 2099 12:30)
+        haka  next take 1  not shot yet
+
+      Ana (leaves Fri 16 Jan 2099 17:00)
+        walk  next take 1  not shot yet
+        run   next take 2  no approved take
+
+      4 moves left to shoot.
+
+      """
+  })
+}
+
+test "one performer's list follows a changed departure, and keeps those who have left"
+    with scenarios {
+  with_stage(() => {
+    _ = retake("performer Ana 1960-01-01 09:00")
+    expect retake("list tama") == """
+      Ana + Tama (Ana ALREADY LEFT Fri 1 Jan 1960 09:00)
+        duel  next take 1  not shot yet
+
+      Tama (leaves Wed 14 Jan 2099 12:30)
+        haka  next take 1  not shot yet
+
+      2 moves left to shoot with Tama.
+
+      """
+  })
+}
+
+test "a misspelled name or a missing log never looks like an empty list" with scenarios {
+  with_stage(() => {
+    expect_error("list Anna", 1, "no performer is called Anna. Add one with `retake performer`")
+    expect run_command("--file other.json list").exit_code == 3
+    _ = retake("performer Mere 2099-01-15 09:00")
+    expect retake("list Mere") == "Nothing is left to shoot with Mere.\n"
+  })
+}

@@ -47,6 +47,10 @@ pub fn Stage.performer(self, typed: Str) -> Text {
   @find_performer(typed) else fail Refusal.unknown_performer(typed)
 }
 
+pub fn Stage.departure(self, performer: Str) -> Moment {
+  @departures.get(performer) else panic("everyone in a move's cast has a departure")
+}
+
 fn Stage.cast(self, typed: [Text]) -> Cast {
   cast_of(typed.map(name => @performer(name))) else fail Refusal.no_cast
 }
