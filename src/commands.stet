@@ -1,6 +1,7 @@
 // The commands: what each does to the stage, and what it answers.
 import cli
 import time
+import ./checks { Equipment, Finding }
 import ./moves { Rating }
 import ./names { Name }
 import ./report
@@ -13,14 +14,30 @@ pub type Command =
   | move(name: Name, performers: List<Text>)  // add a move to shoot, or change its cast
   // log a take as best, ok or reject, with its cast if that isn't the planned one
   | log_take(move: Text, rating: Rating, performers: List<Text>)
+  | cameras(result: Outcome)  // log a camera check as pass or fail
+  // log a check of a performer's markers as pass or fail
+  | markers(performer: Text, result: Outcome)
+  // log a marker refit as routine, or as slipped if the old markers were out of place
+  | refit(performer: Text, reason: RefitReason)
   | list(performer: Text?)  // print the shots that remain, for everyone or for one performer
 
 pub Command is cli.Cli { log_take as "take" }
+
+pub table Outcome | finding: Finding {
+  pass            | :passed
+  fail            | :failed
+}
+
+pub table RefitReason | finding: Finding {
+  routine             | :routine_refit
+  slipped             | :slipped_refit
+}
 
 // Returns false for a command that only prints, and so needn't save the log.
 pub fn Command.changes_stage(self) -> Bool {
   match self {
     :performer(_, _, _) | :move(_, _) | :log_take(_, _, _) => true
+    :cameras(_) | :markers(_, _) | :refit(_, _) => true
     :list(_) => false
   }
 }
@@ -44,8 +61,19 @@ pub fn apply(edit stage: Stage, command: Command, now: Moment) -> Text {
       number = stage.log_take(index, rating, performers, now)
       report.logged_take(stage, index, number)
     }
+    :cameras(outcome) => log_check(edit stage, :cameras, outcome.finding, now)
+    :markers(name, outcome) =>
+      log_check(edit stage, :markers(stage.performer(name)), outcome.finding, now)
+    :refit(name, reason) =>
+      log_check(edit stage, :markers(stage.performer(name)), reason.finding, now)
     :list(performer) => report.shot_list(stage, performer.map(name => stage.performer(name)), now)
   }
+}
+
+fn log_check(edit stage: Stage, equipment: Equipment, finding: Finding, now: Moment) -> Text {
+  before = copy stage
+  index = stage.log_check(equipment, finding, now)
+  report.logged_check(stage, index) + report.consequences(before, stage, now)
 }
 
 pub fn explain(refusal: Refusal) -> Text {

@@ -168,3 +168,81 @@ test "a misspelled name or a missing log never looks like an empty list" with sc
     expect retake("list Mere") == "Nothing is left to shoot with Mere.\n"
   })
 }
+
+// Gives walk an acceptable take before a good camera check, and every move a take after it.
+fn shoot_morning() {
+  _ = retake("take walk ok")
+  expect retake("cameras pass") == "Check 1: the cameras passed.\n"
+  for arguments in ["walk best", "haka best", "duel ok", "duel reject"] {
+    _ = retake("take {arguments}")
+  }
+}
+
+test "a camera fault falls back where it can, and calls for reshoots where it can't"
+    with scenarios {
+  with_stage(() => {
+    shoot_morning()
+    expect retake("cameras fail") == """
+      Check 2: the cameras FAILED.
+      New takes with the cameras are in doubt until a good check is logged.
+        walk  doubt on take 2      falls back to take 1
+        haka  doubt on take 1      RESHOOT
+        duel  doubt on takes 1, 2  RESHOOT
+
+      Ana + Tama (Tama leaves Wed 14 Jan 2099 12:30)
+        duel  next take 3  RESHOOT: doubt on take 1
+
+      Tama (leaves Wed 14 Jan 2099 12:30)
+        haka  next take 2  RESHOOT: doubt on take 1
+
+      2 moves left to shoot in all.
+
+      """
+  })
+}
+
+test "slipped markers affect only that performer, and the refit mends them" with scenarios {
+  with_stage(() => {
+    shoot_morning()
+    expect retake("refit ana slipped") == """
+      Check 2: Ana's markers had SLIPPED, and were refitted.
+        walk  doubt on takes 1, 2  RESHOOT
+        duel  doubt on takes 1, 2  RESHOOT
+
+      Ana + Tama (Tama leaves Wed 14 Jan 2099 12:30)
+        duel  next take 3  RESHOOT: doubt on take 1
+
+      Ana (leaves Fri 16 Jan 2099 17:00)
+        walk  next take 3  RESHOOT: doubt on takes 1, 2
+
+      2 moves left to shoot in all.
+
+      """
+    expect retake("take walk ok").ends_with("walk is finished, with take 3.\n")
+  })
+}
+
+test "a take on faulty equipment finishes nothing, even once the fault is mended" with scenarios {
+  with_stage(() => {
+    _ = retake("markers Ana fail")
+    expect retake("take walk best") == """
+      walk take 1: best, with Ana.
+      It's in doubt, by check 1: Ana's markers FAILED.
+      walk is still to shoot.
+
+      """
+    expect retake("refit Ana routine") == "Check 2: Ana's markers were refitted.\n"
+    expect retake("list Ana").contains("walk  next take 2  RESHOOT: doubt on take 1")
+  })
+}
+
+test "a check needs a known performer, and a refit needs its reason" with scenarios {
+  with_stage(() => {
+    expect_error(
+      "markers Anna fail",
+      1,
+      "no performer is called Anna. Add one with `retake performer`",
+    )
+    expect run_command("refit Ana").exit_code == 2
+  })
+}

@@ -48,6 +48,13 @@ pub fn Move.fits(self, checks: [Check]) -> Bool {
   @takes.all(recorded => recorded.position <= checks.size)
 }
 
+// Returns the index of a check that casts doubt on this take, or none if it's free of doubt.
+pub fn Take.fault(self, checks: [Check]) -> Size? {
+  require @position <= checks.size
+
+  find_fault(checks, @cast, @position)
+}
+
 pub spec fn is_usable(recorded: Take, checks: [Check]) -> Bool {
   recorded.rating is :best | :ok and not is_doubted(checks, recorded.cast, recorded.position)
 }
@@ -96,7 +103,7 @@ pub fn Move.pick(self, checks: [Check]) -> Size? {
 
     if recorded.rating.is_approved
         and recorded.rating.rank >= rank
-        and find_fault(checks, recorded.cast, recorded.position) is none {
+        and recorded.fault(checks) is none {
       (picked, rank) = (recorded.number, recorded.rating.rank)
     }
   }

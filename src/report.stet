@@ -1,6 +1,7 @@
 // The text that the commands print.
 import unicode
-import ./moves { Move }
+import ./checks { Check, Equipment }
+import ./moves { Move, Take }
 import ./names { Cast }
 import ./shots { Group }
 import ./stage { Stage }
@@ -25,6 +26,10 @@ pub fn logged_take(stage: Stage, index: Size, number: Size) -> Text {
   var text = "{move.name} take {number}: {recorded.rating.name}, with {cast_text(recorded.cast)}"
   if recorded.cast != move.cast { text.add(" (planned for {cast_text(move.cast)})") }
   text.add(".\n")
+  if recorded.fault(stage.checks) is some(fault) {
+    text.add("It's in doubt, by check {fault + 1}: {finding_text(stage.checks[fault])}.\n")
+  }
+
   text + standing(stage, index)
 }
 
@@ -45,16 +50,20 @@ fn heading(stage: Stage, group: Group, now: Moment) -> Text {
   "{cast_text(group.cast)} ({who}{verb} {stage_time.show(group.deadline)})\n"
 }
 
+fn take_numbers(takes: [Take]) -> Text {
+  numbers = takes.map(recorded => "{recorded.number}").join(", ")
+  if takes.size == 1 { "take {numbers}" } else { "takes {numbers}" }
+}
+
 // An unfinished move's approved takes are all in doubt.
 fn why_unfinished(move: Move) -> Text {
-  doubtful =
-    move.takes.filter(recorded => recorded.rating.is_approved).map(recorded => "{recorded.number}")
+  approved = move.takes.filter(recorded => recorded.rating.is_approved)
   if move.takes.is_empty() {
     "not shot yet"
-  } else if doubtful.is_empty() {
+  } else if approved.is_empty() {
     "no approved take"
   } else {
-    "RESHOOT: doubt on {if doubtful.size == 1 { "take" } else { "takes" }} {doubtful.join(", ")}"
+    "RESHOOT: doubt on {take_numbers(approved)}"
   }
 }
 
@@ -65,6 +74,10 @@ fn group_text(stage: Stage, group: Group, now: Moment) -> Text {
   })
 
   heading(stage, group, now) + table_text(rows)
+}
+
+fn groups_text(stage: Stage, groups: [Group], now: Moment) -> Text {
+  groups.map(group => "{group_text(stage, group, now)}\n").join("")
 }
 
 fn total_left(groups: [Group]) -> Text {
@@ -84,7 +97,68 @@ pub fn shot_list(stage: Stage, performer: Text?, now: Moment) -> Text {
     scope = " with {name}"
   }
 
-  var text = ""
-  for group in groups { text.add("{group_text(stage, group, now)}\n") }
-  text + "{total_left(groups)}{scope}.\n"
+  "{groups_text(stage, groups, now)}{total_left(groups)}{scope}.\n"
+}
+
+fn equipment_text(equipment: Equipment) -> Text {
+  match equipment {
+    :cameras => "the cameras"
+    :markers(performer) => "{performer}'s markers"
+  }
+}
+
+fn finding_text(check: Check) -> Text {
+  what = equipment_text(check.equipment)
+  match check.finding {
+    :passed => "{what} passed"
+    :failed => "{what} FAILED"
+    :routine_refit => "{what} were refitted"
+    :slipped_refit => "{what} had SLIPPED, and were refitted"
+  }
+}
+
+pub fn logged_check(stage: Stage, index: Size) -> Text {
+  check = stage.checks[index]
+  var text = "Check {index + 1}: {finding_text(check)}.\n"
+  if not check.finding.is_good {
+    text.add(
+      "New takes with {equipment_text(check.equipment)} are in doubt until a good check is logged.\n"
+    )
+  }
+
+  text
+}
+
+fn pick_change(was: Size?, now: Size?) -> Text {
+  match (was, now) {
+    (some(_), none) => "RESHOOT"
+    (none, none) => "still to shoot"
+    (_, some(number)) if was == now => "keeps take {number}"
+    (_, some(number)) => "falls back to take {number}"
+  }
+}
+
+// Says what a change to the checks has done: which takes it put in doubt, what their moves fall
+// back on, and which moves have to be shot again. Both stages have the same moves and takes.
+pub fn consequences(before: Stage, after: Stage, now: Moment) -> Text {
+  var rows = List<List<Text>>(), reopened = Set<Size>()
+  for index, move in after.moves {
+    doubted = move.takes.filter(recorded => {
+      recorded.fault(before.checks) is none and recorded.fault(after.checks) is not none
+    })
+
+    if doubted.is_empty() { continue }
+
+    (was, picked) = (move.pick(before.checks), move.pick(after.checks))
+    rows.push(["  {move.name}", "doubt on {take_numbers(doubted)}", pick_change(was, picked)])
+    if was is not none and picked is none { _ = reopened.add(index) }
+  }
+
+  if rows.is_empty() { return "" }
+
+  var groups = shots.remaining(after)
+  total = total_left(groups)
+  for edit group in groups { group.moves.retain(index => reopened.has(index)) }
+  groups.retain(group => not group.moves.is_empty())
+  "{table_text(rows)}\n{groups_text(after, groups, now)}{total} in all.\n"
 }

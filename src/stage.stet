@@ -2,7 +2,7 @@
 // the takes and the checks, so they can't go stale.
 import json { Json }
 import unicode
-import ./checks { Check }
+import ./checks { Check, Equipment, Finding }
 import ./moves { Move, Rating, keeps_takes }
 import ./names { Cast, Name, cast_of }
 
@@ -109,4 +109,12 @@ pub fn Stage.log_take(
 
   cast = if performers.is_empty() { @moves[index].cast } else { @cast(performers) }
   @moves[index].add_take(rating, cast, @checks.size, now)
+}
+
+// Logs a check or a refit, and returns its index.
+pub fn Stage.log_check(edit self, equipment: Equipment, finding: Finding, now: Moment) -> Size {
+  claim @checks == old @checks + [Check { equipment, finding, at: now }]
+
+  @checks.push(Check { equipment, finding, at: now })
+  @checks.size - 1
 }
