@@ -48,14 +48,14 @@ pub spec fn is_doubted(checks: [Check], cast: [Text], position: Int) -> Bool {
 }
 
 // Returns the index of the last check of this equipment before `position`.
-pub fn previous_check(checks: [Check], equipment: Equipment, position: Size) -> Size? {
+fn previous_check(checks: [Check], equipment: Equipment, position: Size) -> Size? {
   require position <= checks.size
 
   checks[..position].find_last_where(check => check.is_of(equipment))
 }
 
 // Returns the index of the first check of this equipment after `position`.
-pub fn next_check(checks: [Check], equipment: Equipment, position: Size) -> Size? {
+fn next_check(checks: [Check], equipment: Equipment, position: Size) -> Size? {
   require position <= checks.size
 
   position + try checks[position..].find_where(check => check.is_of(equipment))
@@ -97,6 +97,14 @@ pub fn find_fault(checks: [Check], cast: Cast, position: Size) -> Size? {
   }
 
   none
+}
+
+// Returns the index of the calibration that a take at `position` was shot under, which is the last
+// good check or refit of this equipment before it.
+pub fn calibration(checks: [Check], equipment: Equipment, position: Size) -> Size? {
+  require position <= checks.size
+
+  checks[..position].find_last_where(check => check.is_of(equipment) and check.finding.is_good)
 }
 
 // No check, however good, makes a doubtful take look sound again.

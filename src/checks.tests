@@ -35,3 +35,11 @@ test "a refit is a fresh start, and casts doubt only if the markers had slipped"
   expect doubts(log([(ana, :routine_refit), (ana, :failed)]), ["Ana"]) == ".??"
   expect doubts(log([(ana, :failed), (ana, :routine_refit)]), ["Ana"]) == "??."
 }
+
+test "a take's calibration is the last good check before it" {
+  checks = log([(ana, :passed), (:cameras, :passed), (ana, :failed), (ana, :routine_refit)])
+  expect calibration(checks, ana, 0) is none
+  expect calibration(checks, ana, 3) == 0
+  expect calibration(checks, ana, 4) == 3
+  expect calibration(checks, :cameras, 4) == 1
+}

@@ -20,6 +20,9 @@ pub type Command =
   // log a marker refit as routine, or as slipped if the old markers were out of place
   | refit(performer: Text, reason: RefitReason)
   | list(performer: Text?)  // print the shots that remain, for everyone or for one performer
+  | show(move: Text)        // print a move's takes, with their calibrations and any doubt
+  | picks                   // print the take to use for each finished move
+  | checks                  // print every check and refit
 
 pub Command is cli.Cli { log_take as "take" }
 
@@ -38,7 +41,7 @@ pub fn Command.changes_stage(self) -> Bool {
   match self {
     :performer(_, _, _) | :move(_, _) | :log_take(_, _, _) => true
     :cameras(_) | :markers(_, _) | :refit(_, _) => true
-    :list(_) => false
+    :list(_) | :show(_) | :picks | :checks => false
   }
 }
 
@@ -67,6 +70,9 @@ pub fn apply(edit stage: Stage, command: Command, now: Moment) -> Text {
     :refit(name, reason) =>
       log_check(edit stage, :markers(stage.performer(name)), reason.finding, now)
     :list(performer) => report.shot_list(stage, performer.map(name => stage.performer(name)), now)
+    :show(move) => report.move_history(stage, stage.move_index(move))
+    :picks => report.picks(stage)
+    :checks => report.check_history(stage)
   }
 }
 

@@ -1,6 +1,10 @@
 // These tests run the real main on a simulated machine.
 import tasks
-import server/scenarios { CommandResult, read_file, run_command, start_command, write_file }
+import server/scenarios {
+  CommandResult, check_all_or_nothing, check_concurrent, read_file, run_command, start_command,
+  write_file,
+}
+import ./stage_time
 
 // Runs a command that has to succeed, and returns what it printed.
 fn retake(arguments: Str) -> Text {
@@ -244,5 +248,62 @@ test "a check needs a known performer, and a refit needs its reason" with scenar
       "no performer is called Anna. Add one with `retake performer`",
     )
     expect run_command("refit Ana").exit_code == 2
+  })
+}
+
+// Replaces the time at which the simulated machine logged things.
+fn without_times(printed: Str) -> Text { printed.replace(stage_time.show(Clock.now()), "TIME") }
+
+test "takes remember their calibrations" with scenarios {
+  with_stage(() => {
+    expect retake("checks") == "No checks have been logged.\n"
+    shoot_morning()
+    for arguments in ["refit Ana routine", "take walk best", "markers Ana fail"] {
+      _ = retake(arguments)
+    }
+
+    expect without_times(retake("show walk")) == """
+      take 1  ok    TIME  cameras unchecked, Ana unchecked
+      take 2  best  TIME  cameras #1, Ana unchecked
+      take 3  best  TIME  cameras #1, Ana #2                in doubt, by check 3
+      walk is finished, with take 2.
+
+      """
+    expect retake("picks") == """
+      walk  take 2  best  cameras #1, Ana unchecked
+      haka  take 1  best  cameras #1, Tama unchecked
+      duel  take 1  ok    cameras #1, Ana unchecked, Tama unchecked
+      3 moves finished.
+
+      """
+    expect without_times(retake("checks")) == """
+      #1  TIME  the cameras passed
+      #2  TIME  Ana's markers were refitted
+      #3  TIME  Ana's markers FAILED
+
+      """
+  })
+}
+
+// Commands that may run at the same time on the same log.
+table Concurrent | arguments: Str {
+  take_walk      | "take walk ok"
+  fail_cameras   | "cameras fail"
+  plan_run       | "move run Ana"
+  list           | "list"
+}
+
+test "two commands at once act as if one ran after the other" with scenarios {
+  (first, second) = (each(Concurrent.all), each(Concurrent.all))
+  with_stage(() => {
+    check_concurrent(first.arguments, second.arguments, reads: ["list", "picks", "checks"])
+  })
+}
+
+test "whatever fails, a take or a check is saved whole or not at all" with scenarios {
+  command = each("take walk ok", "cameras fail")
+  with_stage(() => {
+    _ = retake("take haka ok")
+    check_all_or_nothing(command, reads: ["list", "picks"])
   })
 }

@@ -1,6 +1,6 @@
 // The text that the commands print.
 import unicode
-import ./checks { Check, Equipment }
+import ./checks { Check, Equipment, calibration }
 import ./moves { Move, Take }
 import ./names { Cast }
 import ./shots { Group }
@@ -161,4 +161,53 @@ pub fn consequences(before: Stage, after: Stage, now: Moment) -> Text {
   for edit group in groups { group.moves.retain(index => reopened.has(index)) }
   groups.retain(group => not group.moves.is_empty())
   "{table_text(rows)}\n{groups_text(after, groups, now)}{total} in all.\n"
+}
+
+// Names the good checks that a take was shot under, as in "cameras #3, Ana #5".
+fn calibrations_text(stage: Stage, recorded: Take) -> Text {
+  var parts: List<(Text, Equipment)> = [("cameras", :cameras)]
+  for performer in recorded.cast { parts.push((performer, :markers(performer))) }
+  parts
+    .map(((label, equipment)) => match calibration(stage.checks, equipment, recorded.position) {
+      some(index) => "{label} #{index + 1}"
+      none => "{label} unchecked"
+    })
+    .join(", ")
+}
+
+pub fn move_history(stage: Stage, index: Size) -> Text {
+  move = stage.moves[index]
+  rows: List<List<Text>> = move.takes.map(recorded => [
+    "take {recorded.number}",
+    recorded.rating.name,
+    stage_time.show(recorded.at),
+    calibrations_text(stage, recorded),
+    if recorded.fault(stage.checks) is some(fault) { "in doubt, by check {fault + 1}" } else { "" },
+  ])
+
+  table_text(rows) + standing(stage, index)
+}
+
+pub fn picks(stage: Stage) -> Text {
+  var rows = List<List<Text>>()
+  for move in stage.moves {
+    recorded = move.takes[(move.pick(stage.checks) else continue) - 1]
+    rows.push([
+      move.name,
+      "take {recorded.number}",
+      recorded.rating.name,
+      calibrations_text(stage, recorded),
+    ])
+  }
+
+  "{table_text(rows)}{rows.size.with_noun("move", "moves")} finished.\n"
+}
+
+pub fn check_history(stage: Stage) -> Text {
+  var rows = List<List<Text>>()
+  for index, check in stage.checks {
+    rows.push(["#{index + 1}", stage_time.show(check.at), finding_text(check)])
+  }
+
+  if rows.is_empty() { "No checks have been logged.\n" } else { table_text(rows) }
 }
