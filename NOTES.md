@@ -36,3 +36,5 @@ SPEC.md leaves these open. Each says what the program does today.
   second run of numbers, or hide a take from a marker fault.
 - Casts with the same deadline are listed by name, and a cast's moves in the order of planning.
 - A performer who has left stays on the list, marked, and takes with them can still be logged.
+- A take can't be deleted. One that was logged by mistake is amended to `reject`, and keeps its number.
+- Changing a move's planned cast doesn't reopen it. A dropped move can't have new takes.

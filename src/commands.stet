@@ -12,6 +12,7 @@ pub type Command =
   // add a performer, or change when they leave (YYYY-MM-DD HH:MM, New Zealand time)
   | performer(name: Name, date: time.Date, time: time.TimeOfDay)
   | move(name: Name, performers: List<Text>)  // add a move to shoot, or change its cast
+  | drop(move: Text)                          // take a move off the list, until it's added again
   // log a take as best, ok or reject, with its cast if that isn't the planned one
   | log_take(move: Text, rating: Rating, performers: List<Text>)
   | cameras(result: Outcome)  // log a camera check as pass or fail
@@ -19,6 +20,8 @@ pub type Command =
   | markers(performer: Text, result: Outcome)
   // log a marker refit as routine, or as slipped if the old markers were out of place
   | refit(performer: Text, reason: RefitReason)
+  // correct a take's rating, and its cast if you name one
+  | amend(move: Text, number: Size, rating: Rating, performers: List<Text>)
   | list(performer: Text?)  // print the shots that remain, for everyone or for one performer
   | show(move: Text)        // print a move's takes, with their calibrations and any doubt
   | picks                   // print the take to use for each finished move
@@ -39,7 +42,8 @@ pub table RefitReason | finding: Finding {
 // Returns false for a command that only prints, and so needn't save the log.
 pub fn Command.changes_stage(self) -> Bool {
   match self {
-    :performer(_, _, _) | :move(_, _) | :log_take(_, _, _) => true
+    :performer(_, _, _) | :move(_, _) | :drop(_) => true
+    :log_take(_, _, _) | :amend(_, _, _, _) => true
     :cameras(_) | :markers(_, _) | :refit(_, _) => true
     :list(_) | :show(_) | :picks | :checks => false
   }
@@ -59,6 +63,11 @@ pub fn apply(edit stage: Stage, command: Command, now: Moment) -> Text {
       move = stage.moves[stage.plan_move(name, performers)]
       "{move.name} is planned for {report.cast_text(move.cast)}.\n"
     }
+    :drop(move) => {
+      index = stage.move_index(move)
+      stage.drop_move(index)
+      report.standing(stage, index)
+    }
     :log_take(move, rating, performers) => {
       index = stage.move_index(move)
       number = stage.log_take(index, rating, performers, now)
@@ -69,6 +78,11 @@ pub fn apply(edit stage: Stage, command: Command, now: Moment) -> Text {
       log_check(edit stage, :markers(stage.performer(name)), outcome.finding, now)
     :refit(name, reason) =>
       log_check(edit stage, :markers(stage.performer(name)), reason.finding, now)
+    :amend(move, number, rating, performers) => {
+      index = stage.move_index(move)
+      stage.amend_take(index, number, rating, performers)
+      report.logged_take(stage, index, number)
+    }
     :list(performer) => report.shot_list(stage, performer.map(name => stage.performer(name)), now)
     :show(move) => report.move_history(stage, stage.move_index(move))
     :picks => report.picks(stage)
@@ -86,6 +100,8 @@ pub fn explain(refusal: Refusal) -> Text {
   match refusal {
     :unknown_performer(name) => "no performer is called {name}. Add one with `retake performer`"
     :unknown_move(name) => "no move is called {name}. Add one with `retake move`"
+    :dropped_move(name) => "{name} was dropped. Bring it back with `retake move`"
+    :unknown_take(move, number) => "{move} has no take {number}"
     :no_cast => "name at least one performer"
     :no_such_time => "New Zealand's clocks never show that time"
   }

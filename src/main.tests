@@ -307,3 +307,34 @@ test "whatever fails, a take or a check is saved whole or not at all" with scena
     check_all_or_nothing(command, reads: ["list", "picks"])
   })
 }
+
+test "a director's second thoughts reopen a move" with scenarios {
+  with_stage(() => {
+    _ = retake("take walk best Tama")
+    expect retake("amend walk 1 reject")
+      == "walk take 1: reject, with Tama (planned for Ana).\nwalk is still to shoot.\n"
+    expect retake("list Ana").contains("walk  next take 2  no approved take")
+    expect_error("amend walk 0 ok", 1, "walk has no take 0")
+    expect_error("amend walk 2 ok", 1, "walk has no take 2")
+  })
+}
+
+test "a take with a corrected cast answers to that cast's checks at the time" with scenarios {
+  with_stage(() => {
+    for arguments in ["take walk ok", "refit Tama slipped"] { _ = retake(arguments) }
+    expect retake("amend walk 1 ok Tama").ends_with("walk is still to shoot.\n")
+  })
+}
+
+test "a dropped move leaves the lists, and keeps its take numbers" with scenarios {
+  with_stage(() => {
+    _ = retake("take walk ok")
+    expect retake("drop walk") == "walk is dropped.\n"
+    expect retake("picks") == "0 moves finished.\n"
+    expect not retake("refit Ana slipped").contains("walk")
+    expect not retake("list").contains("walk")
+    expect_error("take walk ok", 1, "walk was dropped. Bring it back with `retake move`")
+    _ = retake("move walk Ana")
+    expect retake("take walk ok").starts_with("walk take 2")
+  })
+}

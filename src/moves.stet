@@ -14,8 +14,12 @@ pub table Rating | is_approved: Bool | rank: Int {
 // calibration that it was shot under.
 pub data Take { number: Size, rating: Rating, cast: Cast, position: Size, at: Moment }
 
-// `cast` is who is planned to perform the move. A take has its own, since there may be a stand-in.
-pub type Move { pub readonly name: Name, pub cast: Cast, pub readonly takes: List<Take> = [] }
+pub type Move {
+  pub readonly name: Name,
+  pub cast: Cast,  // A take has its own cast too, since there may be a stand-in.
+  pub readonly takes: List<Take> = [],
+  pub is_dropped: Bool = false,  // It's no longer wanted, but its take numbers stay used.
+}
   claim every index, recorded in @takes { recorded.number == index + 1 }
 
   // No take is removed or moved, so its number can't be given out again.
@@ -41,6 +45,14 @@ pub fn Move.add_take(edit self, rating: Rating, cast: Cast, position: Size, at: 
   number = @takes.size + 1
   @takes.push(Take { number, rating, cast, position, at })
   number
+}
+
+// Corrects a take's rating and cast. It keeps its number and its calibration.
+pub fn Move.amend_take(edit self, number: Size, rating: Rating, cast: Cast) {
+  require 1 <= number <= @takes.size
+
+  @takes[number - 1].rating = rating
+  @takes[number - 1].cast = cast
 }
 
 // Every take of this move has its place among these checks.

@@ -12,7 +12,9 @@ pub fn cast_text(cast: Cast) -> Text { cast.join(" + ") }
 // Says where a move stands.
 pub fn standing(stage: Stage, index: Size) -> Text {
   move = stage.moves[index]
-  if move.pick(stage.checks) is some(number) {
+  if move.is_dropped {
+    "{move.name} is dropped.\n"
+  } else if move.pick(stage.checks) is some(number) {
     "{move.name} is finished, with take {number}.\n"
   } else {
     "{move.name} is still to shoot.\n"
@@ -143,6 +145,7 @@ fn pick_change(was: Size?, now: Size?) -> Text {
 pub fn consequences(before: Stage, after: Stage, now: Moment) -> Text {
   var rows = List<List<Text>>(), reopened = Set<Size>()
   for index, move in after.moves {
+    if move.is_dropped { continue }
     doubted = move.takes.filter(recorded => {
       recorded.fault(before.checks) is none and recorded.fault(after.checks) is not none
     })
@@ -191,6 +194,7 @@ pub fn move_history(stage: Stage, index: Size) -> Text {
 pub fn picks(stage: Stage) -> Text {
   var rows = List<List<Text>>()
   for move in stage.moves {
+    if move.is_dropped { continue }
     recorded = move.takes[(move.pick(stage.checks) else continue) - 1]
     rows.push([
       move.name,

@@ -7,7 +7,9 @@ import ./stage { Stage }
 pub data Group { cast: Cast, deadline: Moment, moves: List<Size> }
 
 spec fn is_remaining(stage: Stage, index: Int) -> Bool {
-  0 <= index < stage.moves.size and not has_usable_take(stage.moves[index], stage.checks)
+  0 <= index < stage.moves.size
+    and not stage.moves[index].is_dropped
+    and not has_usable_take(stage.moves[index], stage.checks)
 }
 
 spec fn is_ascending(indexes: [Size]) -> Bool {
@@ -32,7 +34,7 @@ fn deadline_of(stage: Stage, cast: Cast) -> Moment {
   deadline
 }
 
-// Returns the indexes of the moves that aren't finished, in the order in which they were planned.
+// Returns the indexes of the wanted moves that aren't finished, in the order of planning.
 fn unfinished(stage: Stage) -> List<Size> {
   claim every index in 0..stage.moves.size {
     if is_remaining(stage, index) { result.has(index) }
@@ -43,7 +45,7 @@ fn unfinished(stage: Stage) -> List<Size> {
 
   var indexes = List<Size>()
   for index, move in stage.moves {
-    if move.pick(stage.checks) is none { indexes.push(index) }
+    if not move.is_dropped and move.pick(stage.checks) is none { indexes.push(index) }
   }
 
   indexes

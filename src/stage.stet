@@ -26,7 +26,13 @@ spec fn keeps_moves(before: [Move], after: [Move]) -> Bool {
 }
 
 // Why the stage won't do what it was asked.
-pub type Refusal = unknown_performer(Text) | unknown_move(Text) | no_cast | no_such_time
+pub type Refusal =
+  | unknown_performer(Text)
+  | unknown_move(Text)
+  | dropped_move(Text)
+  | unknown_take(move: Text, number: Int)
+  | no_cast
+  | no_such_time
 
 pub fn Stage.new() -> Stage { Stage {} }
 
@@ -74,17 +80,25 @@ pub fn Stage.set_departure(edit self, typed: Name, leaves: Moment) -> Text {
   performer
 }
 
-// Adds a move, or changes who is to perform it. Returns its index.
+// Adds a move, changes who is to perform it, or brings back one that was dropped. Returns its
+// index.
 pub fn Stage.plan_move(edit self, typed: Name, performers: [Text]) -> Size {
   cast = @cast(performers)
   if @find_move(typed) is some(index) {
     @moves[index].cast = cast
+    @moves[index].is_dropped = false
     return index
   }
 
   // allow(slow-guard): it reads one short name.
   @moves.push(Move(unicode.trim(typed), cast))
   @moves.size - 1
+}
+
+pub fn Stage.drop_move(edit self, index: Size) {
+  require index < @moves.size
+
+  @moves[index].is_dropped = true
 }
 
 // Logs a take, and returns its number. With no performers, it has the move's planned cast.
@@ -107,8 +121,19 @@ pub fn Stage.log_take(
       and logged.position == @checks.size
   }
 
+  if @moves[index].is_dropped { fail Refusal.dropped_move(@moves[index].name) }
   cast = if performers.is_empty() { @moves[index].cast } else { @cast(performers) }
   @moves[index].add_take(rating, cast, @checks.size, now)
+}
+
+// Corrects a take. With no performers, it keeps its cast.
+pub fn Stage.amend_take(edit self, index: Size, number: Int, rating: Rating, performers: [Text]) {
+  require index < @moves.size
+
+  move = @moves[index]
+  if not (1 <= number <= move.takes.size) { fail Refusal.unknown_take(move.name, number) }
+  cast = if performers.is_empty() { move.takes[number - 1].cast } else { @cast(performers) }
+  @moves[index].amend_take(number, rating, cast)
 }
 
 // Logs a check or a refit, and returns its index.
