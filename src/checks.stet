@@ -13,11 +13,14 @@ pub table Finding | is_fault: Bool | is_good: Bool {
   failed          | true           | false
   routine_refit   | false          | true
   slipped_refit   | true           | true
+  void            | false          | false  // It was logged by mistake, and counts for nothing.
 }
 
 pub data Check { equipment: Equipment, finding: Finding, at: Moment }
 
-fn Check.is_of(self, equipment: Equipment) -> Bool { @equipment == equipment }
+fn Check.is_of(self, equipment: Equipment) -> Bool {
+  @equipment == equipment and @finding is not :void
+}
 
 // A camera fault affects everyone, and a marker fault only the takes with that performer.
 pub spec fn affects(equipment: Equipment, cast: [Text]) -> Bool {
@@ -34,7 +37,8 @@ pub spec fn reaches(checks: [Check], index: Int, position: Int) -> Bool {
     and checks[index].finding is :failed | :slipped_refit
     and every other in 0..checks.size {
       if position <= other < index or index <= other < position {
-        checks[other].equipment != checks[index].equipment or checks[other].finding is :failed
+        checks[other].equipment != checks[index].equipment
+          or checks[other].finding is :failed | :void
       }
     }
 }
@@ -97,6 +101,11 @@ pub fn find_fault(checks: [Check], cast: Cast, position: Size) -> Size? {
   }
 
   none
+}
+
+// Returns true if the equipment has failed, and has had no good check since.
+pub fn is_faulty_now(checks: [Check], equipment: Equipment) -> Bool {
+  find_fault_in(checks, equipment, checks.size) is not none
 }
 
 // Returns the index of the calibration that a take at `position` was shot under, which is the last

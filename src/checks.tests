@@ -43,3 +43,8 @@ test "a take's calibration is the last good check before it" {
   expect calibration(checks, ana, 4) == 3
   expect calibration(checks, :cameras, 4) == 1
 }
+
+test "a void check neither casts doubt nor shields a take from it" {
+  expect doubts(log([(ana, :void)]), ["Ana"]) == ".."
+  expect doubts(log([(ana, :void), (ana, :failed), (ana, :void)]), ["Ana"]) == "????"
+}

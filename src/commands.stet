@@ -22,6 +22,8 @@ pub type Command =
   | refit(performer: Text, reason: RefitReason)
   // correct a take's rating, and its cast if you name one
   | amend(move: Text, number: Size, rating: Rating, performers: List<Text>)
+  // correct a check to pass, fail, routine or slipped, or to void if it never happened
+  | amend_check(number: Size, result: Correction)
   | list(performer: Text?)  // print the shots that remain, for everyone or for one performer
   | show(move: Text)        // print a move's takes, with their calibrations and any doubt
   | picks                   // print the take to use for each finished move
@@ -39,12 +41,20 @@ pub table RefitReason | finding: Finding {
   slipped             | :slipped_refit
 }
 
+pub table Correction | finding: Finding {
+  pass               | :passed
+  fail               | :failed
+  routine            | :routine_refit
+  slipped            | :slipped_refit
+  void               | :void
+}
+
 // Returns false for a command that only prints, and so needn't save the log.
 pub fn Command.changes_stage(self) -> Bool {
   match self {
     :performer(_, _, _) | :move(_, _) | :drop(_) => true
     :log_take(_, _, _) | :amend(_, _, _, _) => true
-    :cameras(_) | :markers(_, _) | :refit(_, _) => true
+    :cameras(_) | :markers(_, _) | :refit(_, _) | :amend_check(_, _) => true
     :list(_) | :show(_) | :picks | :checks => false
   }
 }
@@ -83,6 +93,11 @@ pub fn apply(edit stage: Stage, command: Command, now: Moment) -> Text {
       stage.amend_take(index, number, rating, performers)
       report.logged_take(stage, index, number)
     }
+    :amend_check(number, correction) => {
+      before = copy stage
+      stage.amend_check(number, correction.finding)
+      report.logged_check(stage, number - 1) + report.consequences(before, stage, now)
+    }
     :list(performer) => report.shot_list(stage, performer.map(name => stage.performer(name)), now)
     :show(move) => report.move_history(stage, stage.move_index(move))
     :picks => report.picks(stage)
@@ -102,6 +117,8 @@ pub fn explain(refusal: Refusal) -> Text {
     :unknown_move(name) => "no move is called {name}. Add one with `retake move`"
     :dropped_move(name) => "{name} was dropped. Bring it back with `retake move`"
     :unknown_take(move, number) => "{move} has no take {number}"
+    :unknown_check(number) => "there's no check {number}"
+    :refit_of_cameras => "only markers can be refitted"
     :no_cast => "name at least one performer"
     :no_such_time => "New Zealand's clocks never show that time"
   }

@@ -338,3 +338,33 @@ test "a dropped move leaves the lists, and keeps its take numbers" with scenario
     expect retake("take walk ok").starts_with("walk take 2")
   })
 }
+
+test "voiding a mistaken failure clears its takes" with scenarios {
+  with_stage(() => {
+    shoot_morning()
+    _ = retake("cameras fail")
+    expect retake("amend-check 2 void") == """
+      Check 2: void (it was for the cameras).
+        walk  take 2 cleared      now uses take 2
+        haka  take 1 cleared      now uses take 1
+        duel  takes 1, 2 cleared  now uses take 1
+
+      Nothing is left to shoot.
+
+      """
+  })
+}
+
+test "a pass that should have been a failure casts doubt from where it was logged" with scenarios {
+  with_stage(() => {
+    for arguments in ["take walk ok", "cameras pass", "cameras pass", "take haka ok"] {
+      _ = retake(arguments)
+    }
+
+    expect retake("amend-check 1 fail")
+      .starts_with("Check 1: the cameras FAILED.\n  walk  doubt on take 1  RESHOOT\n\n")
+    expect_error("amend-check 0 void", 1, "there's no check 0")
+    expect_error("amend-check 3 void", 1, "there's no check 3")
+    expect_error("amend-check 1 slipped", 1, "only markers can be refitted")
+  })
+}

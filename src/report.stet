@@ -1,6 +1,6 @@
 // The text that the commands print.
 import unicode
-import ./checks { Check, Equipment, calibration }
+import ./checks { Check, Equipment, calibration, is_faulty_now }
 import ./moves { Move, Take }
 import ./names { Cast }
 import ./shots { Group }
@@ -116,13 +116,14 @@ fn finding_text(check: Check) -> Text {
     :failed => "{what} FAILED"
     :routine_refit => "{what} were refitted"
     :slipped_refit => "{what} had SLIPPED, and were refitted"
+    :void => "void (it was for {what})"
   }
 }
 
 pub fn logged_check(stage: Stage, index: Size) -> Text {
   check = stage.checks[index]
   var text = "Check {index + 1}: {finding_text(check)}.\n"
-  if not check.finding.is_good {
+  if is_faulty_now(stage.checks, check.equipment) {
     text.add(
       "New takes with {equipment_text(check.equipment)} are in doubt until a good check is logged.\n"
     )
@@ -131,39 +132,48 @@ pub fn logged_check(stage: Stage, index: Size) -> Text {
   text
 }
 
-fn pick_change(was: Size?, now: Size?) -> Text {
-  match (was, now) {
-    (some(_), none) => "RESHOOT"
-    (none, none) => "still to shoot"
-    (_, some(number)) if was == now => "keeps take {number}"
-    (_, some(number)) => "falls back to take {number}"
-  }
+// Returns the takes that are in doubt by the checks `after`, but weren't by those `before`.
+fn newly_doubted(move: Move, before: [Check], after: [Check]) -> List<Take> {
+  move.takes.filter(
+    recorded => recorded.fault(before) is none and recorded.fault(after) is not none
+  )
 }
 
-// Says what a change to the checks has done: which takes it put in doubt, what their moves fall
-// back on, and which moves have to be shot again. Both stages have the same moves and takes.
+fn pick_change(was: Size?, picked: Size?, has_new_doubt: Bool) -> Text {
+  number = picked else return if was is none { "still to shoot" } else { "RESHOOT" }
+  verb = if was == picked { "keeps" } else if has_new_doubt { "falls back to" } else { "now uses" }
+  "{verb} take {number}"
+}
+
+// Says what a change to the checks has done: which takes it put in doubt or cleared, which takes
+// their moves now use, and which have to be shot again. Both stages have the same moves and takes.
 pub fn consequences(before: Stage, after: Stage, now: Moment) -> Text {
   var rows = List<List<Text>>(), reopened = Set<Size>()
   for index, move in after.moves {
     if move.is_dropped { continue }
-    doubted = move.takes.filter(recorded => {
-      recorded.fault(before.checks) is none and recorded.fault(after.checks) is not none
-    })
-
-    if doubted.is_empty() { continue }
+    doubted = newly_doubted(move, before.checks, after.checks)
+    cleared = newly_doubted(move, after.checks, before.checks)
+    var changes = List<Text>()
+    if not doubted.is_empty() { changes.push("doubt on {take_numbers(doubted)}") }
+    if not cleared.is_empty() { changes.push("{take_numbers(cleared)} cleared") }
+    if changes.is_empty() { continue }
 
     (was, picked) = (move.pick(before.checks), move.pick(after.checks))
-    rows.push(["  {move.name}", "doubt on {take_numbers(doubted)}", pick_change(was, picked)])
+    rows.push([
+      "  {move.name}",
+      changes.join("; "),
+      pick_change(was, picked, not doubted.is_empty()),
+    ])
     if was is not none and picked is none { _ = reopened.add(index) }
   }
 
   if rows.is_empty() { return "" }
 
   var groups = shots.remaining(after)
-  total = total_left(groups)
+  total = total_left(groups) + if groups.is_empty() { "" } else { " in all" }
   for edit group in groups { group.moves.retain(index => reopened.has(index)) }
   groups.retain(group => not group.moves.is_empty())
-  "{table_text(rows)}\n{groups_text(after, groups, now)}{total} in all.\n"
+  "{table_text(rows)}\n{groups_text(after, groups, now)}{total}.\n"
 }
 
 // Names the good checks that a take was shot under, as in "cameras #3, Ana #5".

@@ -31,6 +31,8 @@ pub type Refusal =
   | unknown_move(Text)
   | dropped_move(Text)
   | unknown_take(move: Text, number: Int)
+  | unknown_check(Int)
+  | refit_of_cameras
   | no_cast
   | no_such_time
 
@@ -142,4 +144,14 @@ pub fn Stage.log_check(edit self, equipment: Equipment, finding: Finding, now: M
 
   @checks.push(Check { equipment, finding, at: now })
   @checks.size - 1
+}
+
+// Corrects what a check found. It keeps its place among the takes, which logging it again wouldn't.
+pub fn Stage.amend_check(edit self, number: Int, finding: Finding) {
+  if not (1 <= number <= @checks.size) { fail Refusal.unknown_check(number) }
+  if @checks[number - 1].equipment is :cameras and finding is :routine_refit | :slipped_refit {
+    fail Refusal.refit_of_cameras
+  }
+
+  @checks[number - 1].finding = finding
 }
