@@ -10,6 +10,8 @@ SPEC.md leaves these open. Each says what the program does today.
   equipment known to be faulty, so they are in doubt too.
 - **Does a later good check lift doubt?** No. It shows that the fault was mended, and not that the
   earlier takes were sound. Only amending a check that was logged wrongly, or a take's cast, does.
+- **Is a take in doubt before any check has vouched for it?** No. It finishes its move, and the list
+  names the checks that are still worth making.
 - **Are "acceptable" and "approved" the same?** Yes. The ratings are `best`, `ok` and `reject`, and
   the first two are approved.
 - **Does a take with a stand-in finish a move?** Yes, if the director approves it. Marker faults go

@@ -108,6 +108,11 @@ pub fn is_faulty_now(checks: [Check], equipment: Equipment) -> Bool {
   find_fault_in(checks, equipment, checks.size) is not none
 }
 
+// Returns true if a check has looked at this equipment since a take at `position`.
+pub fn is_checked_since(checks: [Check], equipment: Equipment, position: Size) -> Bool {
+  next_check(checks, equipment, position) is not none
+}
+
 // Returns the index of the calibration that a take at `position` was shot under, which is the last
 // good check or refit of this equipment before it.
 pub fn calibration(checks: [Check], equipment: Equipment, position: Size) -> Size? {

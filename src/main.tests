@@ -129,7 +129,7 @@ test "the list groups moves by cast, with the earliest departure first" with sce
     _ = retake("move run Ana")
     _ = retake("move crawl Ana")
     _ = retake("take run reject")
-    _ = retake("take crawl ok")
+    for arguments in ["take crawl ok", "cameras pass", "markers Ana pass"] { _ = retake(arguments) }
     expect retake("list") == """
       Ana + Tama (Tama leaves Wed 14 Jan 2099 12:30)
         duel  next take 1  not shot yet
@@ -366,5 +366,26 @@ test "a pass that should have been a failure casts doubt from where it was logge
     expect_error("amend-check 0 void", 1, "there's no check 0")
     expect_error("amend-check 3 void", 1, "there's no check 3")
     expect_error("amend-check 1 slipped", 1, "only markers can be refitted")
+  })
+}
+
+test "the list names the checks that finished moves still depend on" with scenarios {
+  with_stage(() => {
+    for arguments in ["take walk ok", "take duel ok", "markers Ana pass", "take haka ok"] {
+      _ = retake(arguments)
+    }
+
+    expect retake("list Ana") == """
+      Nothing is left to shoot with Ana.
+
+      Check these before anyone leaves, since a fault could still reopen finished moves:
+        the cameras     2 moves
+        Tama's markers  1 move
+
+      """
+    _ = retake("cameras pass")
+    expect retake("list").ends_with("finished moves:\n  Tama's markers  2 moves\n")
+    _ = retake("performer Tama 1960-01-01 09:00")
+    expect retake("list") == "Nothing is left to shoot.\n"
   })
 }

@@ -91,6 +91,14 @@ fn total_left(groups: [Group]) -> Text {
   }
 }
 
+// An empty list shouldn't send anyone home while a failed check could still call them back.
+fn check_reminder(stage: Stage, performer: Text?, now: Moment) -> Text {
+  rows: List<List<Text>> = shots.awaiting_checks(stage, performer, now)
+    .map((equipment, count) => ["  {equipment_text(equipment)}", count.with_noun("move", "moves")])
+  if rows.is_empty() { return "" }
+  "\nCheck these before anyone leaves, since a fault could still reopen finished moves:\n{table_text(rows)}"
+}
+
 // Lists the remaining shots, or only those that need one performer.
 pub fn shot_list(stage: Stage, performer: Text?, now: Moment) -> Text {
   var groups = shots.remaining(stage), scope = ""
@@ -100,6 +108,7 @@ pub fn shot_list(stage: Stage, performer: Text?, now: Moment) -> Text {
   }
 
   "{groups_text(stage, groups, now)}{total_left(groups)}{scope}.\n"
+    + check_reminder(stage, performer, now)
 }
 
 fn equipment_text(equipment: Equipment) -> Text {

@@ -1,4 +1,5 @@
 // The shots that remain, grouped by cast, in the order in which to shoot them.
+import ./checks { Equipment, is_checked_since }
 import ./moves { has_usable_take }
 import ./names { Cast }
 import ./stage { Stage }
@@ -104,4 +105,28 @@ pub fn remaining(stage: Stage) -> List<Group> {
   var groups = casts_of(stage, indexes).map(cast => group_for(stage, cast, indexes))
   groups.sort_by(group => group.deadline)
   groups
+}
+
+// Counts, for each piece of equipment, the finished moves whose pick it hasn't been checked since.
+// A fault could still reopen those. With a performer, it counts only the moves that need them.
+pub fn awaiting_checks(stage: Stage, performer: Text?, now: Moment) -> Map<Equipment, Int> {
+  var counts = Map<Equipment, Int>()
+  for move in stage.moves {
+    if move.is_dropped or (performer is some(name) and not move.cast.has(name)) { continue }
+    picked = move.takes[(move.pick(stage.checks) else continue) - 1]
+
+    // The markers of someone who has left can't be checked any more.
+    var used: List<Equipment> = [:cameras]
+    for member in picked.cast {
+      if now < stage.departure(member) { used.push(:markers(member)) }
+    }
+
+    for equipment in used {
+      if not is_checked_since(stage.checks, equipment, picked.position) {
+        counts.increment(equipment)
+      }
+    }
+  }
+
+  counts
 }

@@ -14,6 +14,10 @@ pub type Stage {
   claim every move in @moves { move.fits(@checks) }
   claim every move in @moves { move.cast.all(performer => @departures.has(performer)) }
 
+  claim every move in @moves {
+    every recorded in move.takes { recorded.cast.all(performer => @departures.has(performer)) }
+  }
+
   // Nothing removes a move or a take, so no take number is ever free again.
   claim every method { keeps_moves(old @moves, @moves) }
 
@@ -56,7 +60,7 @@ pub fn Stage.performer(self, typed: Str) -> Text {
 }
 
 pub fn Stage.departure(self, performer: Str) -> Moment {
-  @departures.get(performer) else panic("everyone in a move's cast has a departure")
+  @departures.get(performer) else panic("everyone in a cast has a departure")
 }
 
 fn Stage.cast(self, typed: [Text]) -> Cast {
