@@ -1,0 +1,36 @@
+#!/bin/sh
+# Logs a week of 400 moves and 1,200 takes through the built program, from three terminals at once.
+set -eu
+
+for performer in 0 1 2 3 4; do
+  "$PROGRAM" performer "p$performer" "2099-01-1$((7 - performer))" 17:00 > /dev/null
+done
+
+for move in $(seq 400); do
+  "$PROGRAM" move "m$move" "p$((move % 5))" > /dev/null
+done
+
+shoot_all() {
+  for move in $(seq 400); do "$PROGRAM" take "m$move" "$1"; done
+}
+
+shoot_all reject > first & first=$!
+shoot_all ok > second & second=$!
+shoot_all reject > third
+wait $first
+wait $second
+
+# Every take was given a number of its own.
+test "$(cat first second third | grep -o '^m[0-9]* take [123]:' | sort -u | wc -l)" -eq 1200
+
+"$PROGRAM" cameras pass > /dev/null
+"$PROGRAM" take m1 best > /dev/null
+"$PROGRAM" cameras fail > out
+grep -q 'm1  doubt on take 4  falls back to take' out
+"$PROGRAM" picks | grep -qx '400 moves finished.'
+
+"$PROGRAM" refit p0 slipped > /dev/null
+"$PROGRAM" refit p4 slipped > /dev/null
+"$PROGRAM" list > out
+grep -qx '160 moves left to shoot.' out
+test "$(grep -o '^p[0-9]' out | tr -d '\n')" = p4p0
