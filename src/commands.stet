@@ -5,7 +5,7 @@ import ./checks { Equipment, Finding }
 import ./moves { Rating }
 import ./names { Name }
 import ./report
-import ./stage { Refusal, Stage }
+import ./stage { Refusal, Stage, keeps_moves }
 import ./stage_time
 
 pub type Command =
@@ -61,6 +61,7 @@ pub fn Command.changes_stage(self) -> Bool {
 
 // Carries out a command, and returns the text to print.
 pub fn apply(edit stage: Stage, command: Command, now: Moment) -> Text {
+  claim keeps_moves(old stage.moves, stage.moves)
   claim if not command.changes_stage() { identical(stage, old stage) }
 
   match command {

@@ -389,3 +389,18 @@ test "the list names the checks that finished moves still depend on" with scenar
     expect retake("list") == "Nothing is left to shoot.\n"
   })
 }
+
+test "a log that was edited to reuse a number or misplace a take is refused" with scenarios {
+  with_stage(() => {
+    for arguments in ["take walk ok", "take walk ok"] { _ = retake(arguments) }
+    saved = read_file("retake.json") else panic("the stage has a log")
+    write_file(
+      "retake.json",
+      each(
+        saved.replace(`"number": 2`, `"number": 1`),
+        saved.replace(`"position": 0`, `"position": 1`),
+      ),
+    )
+    expect run_command(each("list", "take walk ok")).exit_code == 3
+  })
+}

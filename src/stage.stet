@@ -23,7 +23,7 @@ pub type Stage {
 
 pub Stage is Json { is_saved = true }
 
-spec fn keeps_moves(before: [Move], after: [Move]) -> Bool {
+pub spec fn keeps_moves(before: [Move], after: [Move]) -> Bool {
   before.size <= after.size and every index in 0..before.size {
     after[index].name == before[index].name and keeps_takes(before[index].takes, after[index].takes)
   }
