@@ -107,6 +107,8 @@ pub fn apply(edit stage: Stage, command: Command, now: Moment) -> Text {
 }
 
 fn log_check(edit stage: Stage, equipment: Equipment, finding: Finding, now: Moment) -> Text {
+  proved require stage.can_log(equipment, finding)
+
   before = copy stage
   index = stage.log_check(equipment, finding, now)
   report.logged_check(stage, index) + report.consequences(before, stage, now)

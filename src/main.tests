@@ -1,8 +1,8 @@
 // These tests run the real main on a simulated machine.
 import tasks
 import server/scenarios {
-  CommandResult, check_all_or_nothing, check_concurrent, read_file, run_command, start_command,
-  write_file,
+  CommandResult, check_all_or_nothing, check_concurrent, read_file, read_file_bytes, run_command,
+  start_command, write_file,
 }
 import ./stage_time
 
@@ -403,4 +403,34 @@ test "a log that was edited to reuse a number or misplace a take is refused" wit
     )
     expect run_command(each("list", "take walk ok")).exit_code == 3
   })
+}
+
+// Logs a take of Ana's and a fault in her markers, and then edits the log as a person might. Both
+// a command that reads it and one that changes it have to refuse it, and name the parts at fault.
+fn expect_edit_refused(from: Str, to: Str, parts: Str) {
+  with_stage(() => {
+    for arguments in ["take walk ok", "refit Ana slipped"] { _ = retake(arguments) }
+    saved = json.encode(load(read_file_bytes("retake.json"), :picks))
+    expect saved.contains(from)
+    write_file("retake.json", saved.replace(from, to))
+    for arguments in ["list", "take walk ok"] {
+      expect_error(
+        arguments,
+        3,
+        "the log is damaged, and was left as it is: breaks a rule on {parts}",
+      )
+    }
+  })
+}
+
+test "a log that was edited to misspell a check's performer is refused" with scenarios {
+  expect_edit_refused(
+    `"markers":"Ana"`,
+    each(`"markers":"ana"`, `"markers":"Ana "`, `"markers":"Anna"`),
+    `"departures" and "checks"`,
+  )
+}
+
+test "a log that was edited to refit the cameras is refused" with scenarios {
+  expect_edit_refused(`{"markers":"Ana"}`, `"cameras"`, `"checks"`)
 }

@@ -18,6 +18,16 @@ pub type Stage {
     every recorded in move.takes { recorded.cast.all(performer => @departures.has(performer)) }
   }
 
+  // A check that spelled a performer's name in another way would miss all of their takes.
+  claim every check in @checks {
+    if check.equipment is :markers(performer) { @departures.has(performer) }
+  }
+
+  // A refit counts as a good check, so one of the cameras would hide their faults.
+  claim every check in @checks {
+    if check.equipment is :cameras { check.finding is :passed | :failed | :void }
+  }
+
   // Nothing removes a move or a take, so no take number is ever free again.
   claim every method { keeps_moves(old @moves, @moves) }
 
@@ -142,8 +152,16 @@ pub fn Stage.amend_take(edit self, index: Size, number: Int, rating: Rating, per
   @moves[index].amend_take(number, rating, cast)
 }
 
+pub spec fn Stage.can_log(self, equipment: Equipment, finding: Finding) -> Bool {
+  match equipment {
+    :cameras => finding is :passed | :failed
+    :markers(performer) => @departures.has(performer)
+  }
+}
+
 // Logs a check or a refit, and returns its index.
 pub fn Stage.log_check(edit self, equipment: Equipment, finding: Finding, now: Moment) -> Size {
+  proved require @can_log(equipment, finding)
   claim @checks == old @checks + [Check { equipment, finding, at: now }]
 
   @checks.push(Check { equipment, finding, at: now })
