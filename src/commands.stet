@@ -62,6 +62,7 @@ pub fn Command.changes_stage(self) -> Bool {
 // Carries out a command, and returns the text to print.
 pub fn apply(edit stage: Stage, command: Command, now: Moment) -> Text {
   claim keeps_moves(old stage.moves, stage.moves)
+  claim if (old stage).has_distinct_names() { stage.has_distinct_names() }
   claim if not command.changes_stage() { identical(stage, old stage) }
 
   match command {

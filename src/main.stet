@@ -6,7 +6,7 @@ import io
 import json
 import system
 import ./commands { Command }
-import ./stage { Refusal, Stage }
+import ./stage { Refusal, RepeatedName, Stage }
 
 // Numbers a motion capture stage's takes, and lists the moves that are left to shoot.
 data Options {
@@ -21,7 +21,9 @@ type NoLog {}
 // Only adding a performer starts a log. Otherwise a failed check that was logged in the wrong
 // folder would seem to have been recorded.
 fn load(saved: [u8]?, command: Command) -> Stage {
-  if saved is some(contents) { return json.decode_saved<Stage>(contents) }
+  claim if succeeds { result.has_distinct_names() }
+
+  if saved is some(contents) { return Stage.decode(contents) }
   if command is :performer(_, _, _) { Stage() } else { fail NoLog {} }
 }
 
@@ -50,6 +52,10 @@ fn report_error(exit_code: u8, message: Str) -> u8 {
   io.report(exit_code, "retake: {system.unquoted_line(message)}")
 }
 
+fn report_damage(reason: Str) -> u8 {
+  report_error(3, "the log is damaged, and was left as it is: {reason}")
+}
+
 fn main() -> u8 {
   options = cli.read<Options>("retake") catch e { return cli.report(e) }
   log: Path = options.file?.path() else "retake.json"
@@ -60,7 +66,9 @@ fn main() -> u8 {
         3,
         "there's no log here. Name it with --file, or start one with `retake performer`",
       )
-      json.Error(reason) => report_error(3, "the log is damaged, and was left as it is: {reason}")
+      json.Error(reason) => report_damage("{reason}")
+      RepeatedName(:move(name)) => report_damage("two moves are called {name}")
+      RepeatedName(:performer(name)) => report_damage("two performers are called {name}")
       io.Error(reason) => report_error(3, "{reason}")
     }
   }

@@ -406,19 +406,15 @@ test "a log that was edited to reuse a number or misplace a take is refused" wit
 }
 
 // Logs a take of Ana's and a fault in her markers, and then edits the log as a person might. Both
-// a command that reads it and one that changes it have to refuse it, and name the parts at fault.
-fn expect_edit_refused(from: Str, to: Str, parts: Str) {
+// a command that reads it and one that changes it have to refuse it, and say why.
+fn expect_edit_refused(from: Str, to: Str, reason: Str) {
   with_stage(() => {
     for arguments in ["take walk ok", "refit Ana slipped"] { _ = retake(arguments) }
     saved = json.encode(load(read_file_bytes("retake.json"), :picks))
     expect saved.contains(from)
     write_file("retake.json", saved.replace(from, to))
     for arguments in ["list", "take walk ok"] {
-      expect_error(
-        arguments,
-        3,
-        "the log is damaged, and was left as it is: breaks a rule on {parts}",
-      )
+      expect_error(arguments, 3, "the log is damaged, and was left as it is: {reason}")
     }
   })
 }
@@ -427,10 +423,23 @@ test "a log that was edited to misspell a check's performer is refused" with sce
   expect_edit_refused(
     `"markers":"Ana"`,
     each(`"markers":"ana"`, `"markers":"Ana "`, `"markers":"Anna"`),
-    `"departures" and "checks"`,
+    `breaks a rule on "departures" and "checks"`,
   )
 }
 
 test "a log that was edited to refit the cameras is refused" with scenarios {
-  expect_edit_refused(`{"markers":"Ana"}`, `"cameras"`, `"checks"`)
+  expect_edit_refused(`{"markers":"Ana"}`, `"cameras"`, `breaks a rule on "checks"`)
+}
+
+test "a log that was edited to give two moves one name is refused" with scenarios {
+  name = each("walk", "WALK", "walk ")
+  expect_edit_refused(`"name":"duel"`, `"name":` + json.quote(name), "two moves are called {name}")
+}
+
+test "a log that was edited to give two performers one name is refused" with scenarios {
+  expect_edit_refused(
+    `"departures":{`,
+    `"departures":{"ana":"2099-01-01T00:00:00Z",`,
+    "two performers are called Ana",
+  )
 }

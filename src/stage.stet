@@ -4,7 +4,7 @@ import json { Json }
 import unicode
 import ./checks { Check, Equipment, Finding }
 import ./moves { Move, Rating, keeps_takes }
-import ./names { Cast, Name, cast_of }
+import ./names { Cast, Name, are_distinct, cast_of, find_repeat }
 
 pub type Stage {
   pub readonly departures: Map<Text, Moment> = Map(),
@@ -31,12 +31,22 @@ pub type Stage {
   // Nothing removes a move or a take, so no take number is ever free again.
   claim every method { keeps_moves(old @moves, @moves) }
 
+  // Two moves of one name would each have a take 1, and two such performers would split their
+  // checks. A reader can't test this as a claim, so `Stage.decode` does.
+  claim every method {
+    if (old self).has_distinct_names() { @has_distinct_names() }
+  }
+
 pub Stage is Json { is_saved = true }
 
 pub spec fn keeps_moves(before: [Move], after: [Move]) -> Bool {
   before.size <= after.size and every index in 0..before.size {
     after[index].name == before[index].name and keeps_takes(before[index].takes, after[index].takes)
   }
+}
+
+pub spec fn Stage.has_distinct_names(self) -> Bool {
+  are_distinct(@moves.map(move => move.name)) and are_distinct(@departures.keys())
 }
 
 // Why the stage won't do what it was asked.
@@ -50,7 +60,24 @@ pub type Refusal =
   | no_cast
   | no_such_time
 
-pub fn Stage.new() -> Stage { Stage {} }
+// What's wrong with a saved log that has one name for two moves, or for two performers.
+pub type RepeatedName = move(Text) | performer(Text)
+
+pub fn Stage.new() -> Stage {
+  claim result.has_distinct_names()
+
+  Stage {}
+}
+
+// Reads a saved log, which someone may have edited.
+pub fn Stage.decode(contents: [u8]) -> Stage {
+  claim if succeeds { result.has_distinct_names() }
+
+  stage = json.decode_saved<Stage>(contents)
+  if find_repeat(stage.moves.map(move => move.name)) is some(name) { fail RepeatedName.move(name) }
+  if find_repeat(stage.departures.keys()) is some(name) { fail RepeatedName.performer(name) }
+  stage
+}
 
 fn Stage.find_performer(self, typed: Str) -> Text? {
   key = unicode.name_key(typed)
@@ -91,7 +118,8 @@ pub fn Stage.move_index(self, typed: Str) -> Size {
 
 // Adds a performer, or changes when one leaves. Returns the name as it was first written.
 pub fn Stage.set_departure(edit self, typed: Name, leaves: Moment) -> Text {
-  performer = @find_performer(typed) else unicode.trim(typed)
+  name = unicode.trim(typed)
+  performer = @find_performer(name) else name
   @departures[performer] = leaves
   performer
 }
@@ -100,14 +128,15 @@ pub fn Stage.set_departure(edit self, typed: Name, leaves: Moment) -> Text {
 // index.
 pub fn Stage.plan_move(edit self, typed: Name, performers: [Text]) -> Size {
   cast = @cast(performers)
-  if @find_move(typed) is some(index) {
+  name = unicode.trim(typed)
+  if @find_move(name) is some(index) {
     @moves[index].cast = cast
     @moves[index].is_dropped = false
     return index
   }
 
   // allow(slow-guard): it reads one short name.
-  @moves.push(Move(unicode.trim(typed), cast))
+  @moves.push(Move(name, cast))
   @moves.size - 1
 }
 
