@@ -1,11 +1,11 @@
 // The commands: what each does to the stage, and what it answers.
 import cli
 import time
-import ./checks { Equipment, Finding }
+import ./checks { Equipment, Finding, keeps_checks, keeps_findings }
 import ./moves { Rating }
 import ./names { Name }
 import ./report
-import ./stage { Refusal, Stage, keeps_moves }
+import ./stage { Refusal, Stage, amends_no_take, keeps_moves }
 import ./stage_time
 
 pub type Command =
@@ -61,9 +61,13 @@ pub fn Command.changes_stage(self) -> Bool {
 
 // Carries out a command, and returns the text to print.
 pub fn apply(edit stage: Stage, command: Command, now: Moment) -> Text {
-  claim keeps_moves(old stage.moves, stage.moves)
+  // What has been logged stays in its place, and only the commands that amend it can change it.
+  claim keeps_moves(old stage.moves, stage.moves) and keeps_checks(old stage.checks, stage.checks)
+  claim if command is not :amend(_, _, _, _) { amends_no_take(old stage.moves, stage.moves) }
+  claim if command is not :amend_check(_, _) { keeps_findings(old stage.checks, stage.checks) }
+
   claim if (old stage).has_distinct_names() { stage.has_distinct_names() }
-  claim if not command.changes_stage() { identical(stage, old stage) }
+  claim if fails or not command.changes_stage() { identical(stage, old stage) }
 
   match command {
     :performer(name, date, time_of_day) => {

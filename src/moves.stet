@@ -24,6 +24,7 @@ pub type Move {
 
   // No take is removed or moved, so its number can't be given out again.
   claim every method { keeps_takes(old @takes, @takes) }
+  claim every method except [amend_take] { keeps_ratings_and_casts(old @takes, @takes) }
 
 pub Move is Json
 
@@ -32,6 +33,12 @@ pub spec fn keeps_takes(before: [Take], after: [Take]) -> Bool {
     after[index].number == before[index].number
       and after[index].position == before[index].position
       and after[index].at == before[index].at
+  }
+}
+
+pub spec fn keeps_ratings_and_casts(before: [Take], after: [Take]) -> Bool {
+  before.size <= after.size and every index in 0..before.size {
+    after[index].rating == before[index].rating and after[index].cast == before[index].cast
   }
 }
 

@@ -2,8 +2,8 @@
 // the takes and the checks, so they can't go stale.
 import json { Json }
 import unicode
-import ./checks { Check, Equipment, Finding }
-import ./moves { Move, Rating, keeps_takes }
+import ./checks { Check, Equipment, Finding, keeps_checks, keeps_findings }
+import ./moves { Move, Rating, keeps_ratings_and_casts, keeps_takes }
 import ./names { Cast, Name, are_distinct, cast_of, find_repeat }
 
 pub type Stage {
@@ -30,6 +30,11 @@ pub type Stage {
 
   // Nothing removes a move or a take, so no take number is ever free again.
   claim every method { keeps_moves(old @moves, @moves) }
+  claim every method except [amend_take] { amends_no_take(old @moves, @moves) }
+
+  // A take's calibration and doubt depend on its place among the checks.
+  claim every method { keeps_checks(old @checks, @checks) }
+  claim every method except [amend_check] { keeps_findings(old @checks, @checks) }
 
   // Two moves of one name would each have a take 1, and two such performers would split their
   // checks. A reader can't test this as a claim, so `Stage.decode` does.
@@ -42,6 +47,12 @@ pub Stage is Json { is_saved = true }
 pub spec fn keeps_moves(before: [Move], after: [Move]) -> Bool {
   before.size <= after.size and every index in 0..before.size {
     after[index].name == before[index].name and keeps_takes(before[index].takes, after[index].takes)
+  }
+}
+
+pub spec fn amends_no_take(before: [Move], after: [Move]) -> Bool {
+  before.size <= after.size and every index in 0..before.size {
+    keeps_ratings_and_casts(before[index].takes, after[index].takes)
   }
 }
 
