@@ -2,6 +2,7 @@
 import cli
 import time
 import ./checks { Equipment, Finding, keeps_checks, keeps_findings }
+import ./effects { is_effect }
 import ./moves { Rating }
 import ./names { Name }
 import ./report
@@ -61,6 +62,8 @@ pub fn Command.changes_stage(self) -> Bool {
 
 // Carries out a command, and returns the text to print.
 pub fn apply(edit stage: Stage, command: Command, now: Moment) -> Text {
+  claim if succeeds { is_effect(command, old stage, stage, now) }
+
   // What has been logged stays in its place, and only the commands that amend it can change it.
   claim keeps_moves(old stage.moves, stage.moves) and keeps_checks(old stage.checks, stage.checks)
   claim if command is not :amend(_, _, _, _) { amends_no_take(old stage.moves, stage.moves) }

@@ -37,6 +37,16 @@ fn is_cast(performers: [Text]) -> Bool {
   performers.size > 0 and every i in 1..performers.size { performers[i - 1] < performers[i] }
 }
 
+// The cast has everyone who was named, and nobody else.
+pub spec fn is_named_by(cast: [Text], typed: [Text]) -> Bool {
+  (every name in typed {
+    any member in cast { is_same_name(member, name) }
+  })
+    and every member in cast {
+      any name in typed { is_same_name(member, name) }
+    }
+}
+
 // Returns none if there are no performers.
 pub fn cast_of(performers: [Text]) -> Cast? {
   var members = performers.sorted()

@@ -4,7 +4,7 @@ import json { Json }
 import unicode
 import ./checks { Check, Equipment, Finding, keeps_checks, keeps_findings }
 import ./moves { Move, Rating, keeps_ratings_and_casts, keeps_takes }
-import ./names { Cast, Name, are_distinct, cast_of, find_repeat }
+import ./names { Cast, Name, are_distinct, cast_of, find_repeat, is_named_by, is_same_name }
 
 pub type Stage {
   pub readonly departures: Map<Text, Moment> = Map(),
@@ -102,7 +102,7 @@ fn Stage.find_performer(self, typed: Str) -> Text? {
 // Returns the name as it was first written. An unknown name is refused, since a misspelled one
 // would hide a take from that performer's marker faults.
 pub fn Stage.performer(self, typed: Str) -> Text {
-  claim if succeeds { @departures.has(result) }
+  claim if succeeds { @departures.has(result) and is_same_name(result, typed) }
 
   @find_performer(typed) else fail Refusal.unknown_performer(typed)
 }
@@ -112,6 +112,9 @@ pub fn Stage.departure(self, performer: Str) -> Moment {
 }
 
 fn Stage.cast(self, typed: [Text]) -> Cast {
+  claim if succeeds { is_named_by(result, typed) }
+  claim if succeeds { result.all(performer => @departures.has(performer)) }
+
   cast_of(typed.map(name => @performer(name))) else fail Refusal.no_cast
 }
 
@@ -122,7 +125,9 @@ fn Stage.find_move(self, typed: Str) -> Size? {
 
 // An unknown move is refused, since a misspelled one would start its take numbers again from 1.
 pub fn Stage.move_index(self, typed: Str) -> Size {
-  claim if succeeds { result < @moves.size }
+  claim if succeeds {
+    result < @moves.size and is_same_name(@moves[result].name, typed)
+  }
 
   @find_move(typed) else fail Refusal.unknown_move(typed)
 }
