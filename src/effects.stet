@@ -1,17 +1,26 @@
 // What each command has to do to the stage, stated apart from the code that does it. None of this
 // is run. `commands.apply` is proved to meet it.
+import unicode
 import ./checks { Check, Equipment, Finding }
-import ./commands { Command, Outcome, RefitReason }
+import ./commands { Command, Correction, Outcome, RefitReason }
 import ./moves { Rating }
 import ./names { is_named_by, is_same_name }
 import ./stage { Stage }
+import ./stage_time
 
 // The command has turned `before` into `after`.
 pub spec fn is_effect(command: Command, before: Stage, after: Stage, now: Moment) -> Bool {
   match command {
-    :log_take(move, rating, performers) => any index in 0..before.moves.size {
-      is_same_name(before.moves[index].name, move)
-        and adds_take(before, after, index, rating, performers, now)
+    :performer(name, date, time_of_day) => stage_time.to_moment(date, time_of_day) is some(leaves)
+      and sets_departure(before, after, name, leaves)
+    :move(name, performers) => any index in 0..after.moves.size {
+      plans_move(before, after, index, name, performers)
+    }
+    :drop(name) => any index, was in before.moves {
+      is_same_name(was.name, name) and drops_move(before, after, index)
+    }
+    :log_take(name, rating, performers) => any index, was in before.moves {
+      is_same_name(was.name, name) and adds_take(before, after, index, rating, performers, now)
     }
     :cameras(outcome) => adds_check(before, after, now)
       and after.checks.last() is some(check)
@@ -19,7 +28,12 @@ pub spec fn is_effect(command: Command, before: Stage, after: Stage, now: Moment
       and check.finding == found_by_check(outcome)
     :markers(name, outcome) => adds_marker_check(before, after, name, found_by_check(outcome), now)
     :refit(name, reason) => adds_marker_check(before, after, name, found_by_refit(reason), now)
-    else => true
+    :amend(name, number, rating, performers) => any index, was in before.moves {
+      is_same_name(was.name, name) and amends_take(before, after, index, number, rating, performers)
+    }
+    :amend_check(number, correction) =>
+      amends_check(before, after, number, corrected_to(correction))
+    :list(_) | :show(_) | :picks | :checks => identical(after, before)
   }
 }
 
@@ -29,6 +43,51 @@ spec fn found_by_check(outcome: Outcome) -> Finding {
 
 spec fn found_by_refit(reason: RefitReason) -> Finding {
   if reason is :routine { :routine_refit } else { :slipped_refit }
+}
+
+spec fn corrected_to(correction: Correction) -> Finding {
+  match correction {
+    :pass => :passed
+    :fail => :failed
+    :routine => :routine_refit
+    :slipped => :slipped_refit
+    :void => :void
+  }
+}
+
+spec fn sets_departure(before: Stage, after: Stage, name: Str, leaves: Moment) -> Bool {
+  after.moves == before.moves
+    and after.checks == before.checks
+    and any performer, departure in after.departures {
+      is_same_name(performer, unicode.trim(name)) and departure == leaves and every other: Text {
+        other == performer or after.departures.get(other) == before.departures.get(other)
+      }
+    }
+}
+
+// The move at `index` is either one that keeps its takes, or a new one at the end.
+spec fn plans_move(before: Stage, after: Stage, index: Int, name: Str, performers: [Text]) -> Bool {
+  after.moves.get(index) is some(move)
+    and is_same_name(move.name, unicode.trim(name))
+    and is_named_by(move.cast, performers)
+    and not move.is_dropped
+    and if before.moves.get(index) is some(was) {
+      changes_only_move(before, after, index) and move.takes == was.takes
+    } else {
+      identical(after.departures, before.departures)
+        and after.checks == before.checks
+        and after.moves == before.moves + [move]
+        and move.takes.is_empty()
+    }
+}
+
+spec fn drops_move(before: Stage, after: Stage, index: Int) -> Bool {
+  changes_only_move(before, after, index)
+    and before.moves.get(index) is some(was)
+    and after.moves.get(index) is some(move)
+    and move.is_dropped
+    and move.cast == was.cast
+    and move.takes == was.takes
 }
 
 // Nothing differs but the move at `index`.
@@ -86,4 +145,35 @@ spec fn adds_marker_check(
     and check.equipment is :markers(performer)
     and is_same_name(performer, name)
     and check.finding == finding
+}
+
+spec fn amends_take(
+  before: Stage,
+  after: Stage,
+  index: Int,
+  number: Int,
+  rating: Rating,
+  performers: [Text],
+) -> Bool {
+  changes_only_move(before, after, index)
+    and before.moves.get(index) is some(was)
+    and after.moves.get(index) is some(move)
+    and move.cast == was.cast
+    and move.is_dropped == was.is_dropped
+    and was.takes.get(number - 1) is some(logged)
+    and move.takes.get(number - 1) is some(amended)
+    and move.takes == was.takes.with_item_at(number - 1, amended)
+    and amended.rating == rating
+    and if performers.is_empty() {
+      amended.cast == logged.cast
+    } else {
+      is_named_by(amended.cast, performers)
+    }
+}
+
+spec fn amends_check(before: Stage, after: Stage, number: Int, finding: Finding) -> Bool {
+  identical(after.departures, before.departures)
+    and after.moves == before.moves
+    and before.checks.get(number - 1) is some(check)
+    and after.checks == before.checks.with_item_at(number - 1, Check { ..check, finding })
 }
