@@ -2,7 +2,7 @@
 import cli
 import time
 import ./checks { Equipment, Finding, keeps_checks, keeps_findings }
-import ./effects { is_effect }
+import ./effects { is_allowed, is_effect }
 import ./moves { Rating }
 import ./names { Name }
 import ./report
@@ -62,6 +62,8 @@ pub fn Command.changes_stage(self) -> Bool {
 
 // Carries out a command, and returns the text to print.
 pub fn apply(edit stage: Stage, command: Command, now: Moment) -> Text {
+  proved require stage.has_distinct_names()
+  claim succeeds == is_allowed(command, old stage)
   claim if succeeds { is_effect(command, old stage, stage, now) }
 
   // What has been logged stays in its place, and only the commands that amend it can change it.
@@ -69,7 +71,7 @@ pub fn apply(edit stage: Stage, command: Command, now: Moment) -> Text {
   claim if command is not :amend(_, _, _, _) { amends_no_take(old stage.moves, stage.moves) }
   claim if command is not :amend_check(_, _) { keeps_findings(old stage.checks, stage.checks) }
 
-  claim if (old stage).has_distinct_names() { stage.has_distinct_names() }
+  claim stage.has_distinct_names()
   claim if fails or not command.changes_stage() { identical(stage, old stage) }
 
   match command {

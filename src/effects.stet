@@ -1,5 +1,5 @@
-// What each command has to do to the stage, stated apart from the code that does it. None of this
-// is run. `commands.apply` is proved to meet it.
+// When each command is accepted and what it does to the stage, stated apart from the code that does
+// it. None of this is run. `commands.apply` is proved to meet it.
 import unicode
 import ./checks { Check, Equipment, Finding }
 import ./commands { Command, Correction, Outcome, RefitReason }
@@ -7,6 +7,25 @@ import ./moves { Rating }
 import ./names { is_named_by, is_same_name }
 import ./stage { Stage }
 import ./stage_time
+
+// The command names only what the stage has, and asks for something that can be done.
+pub spec fn is_allowed(command: Command, stage: Stage) -> Bool {
+  match command {
+    :performer(_, date, time_of_day) => stage_time.to_moment(date, time_of_day) is not none
+    :move(_, performers) => not performers.is_empty() and stage.has_performers(performers)
+    :drop(name) | :show(name) => any move in stage.moves { is_same_name(move.name, name) }
+    :log_take(name, _, performers) => stage.has_performers(performers)
+      and any move in stage.moves { is_same_name(move.name, name) and not move.is_dropped }
+    :markers(name, _) | :refit(name, _) | :list(some(name)) => stage.has_performer(name)
+    :amend(name, number, _, performers) => stage.has_performers(performers)
+      and any move in stage.moves {
+        is_same_name(move.name, name) and 1 <= number <= move.takes.size
+      }
+    :amend_check(number, correction) => stage.checks.get(number - 1) is some(check)
+      and (check.equipment is :markers(_) or correction is :pass | :fail | :void)
+    :cameras(_) | :list(none) | :picks | :checks => true
+  }
+}
 
 // The command has turned `before` into `after`.
 pub spec fn is_effect(command: Command, before: Stage, after: Stage, now: Moment) -> Bool {

@@ -49,6 +49,8 @@ pub spec fn is_named_by(cast: [Text], typed: [Text]) -> Bool {
 
 // Returns none if there are no performers.
 pub fn cast_of(performers: [Text]) -> Cast? {
+  claim (result is none) == performers.is_empty()
+
   var members = performers.sorted()
   members.dedup()
   Cast.of(members)

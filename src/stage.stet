@@ -60,6 +60,14 @@ pub spec fn Stage.has_distinct_names(self) -> Bool {
   are_distinct(@moves.map(move => move.name)) and are_distinct(@departures.keys())
 }
 
+pub spec fn Stage.has_performer(self, typed: Str) -> Bool {
+  any performer, _ in @departures { is_same_name(performer, typed) }
+}
+
+pub spec fn Stage.has_performers(self, typed: [Text]) -> Bool {
+  every name in typed { @has_performer(name) }
+}
+
 // Why the stage won't do what it was asked.
 pub type Refusal =
   | unknown_performer(Text)
@@ -102,6 +110,7 @@ fn Stage.find_performer(self, typed: Str) -> Text? {
 // Returns the name as it was first written. An unknown name is refused, since a misspelled one
 // would hide a take from that performer's marker faults.
 pub fn Stage.performer(self, typed: Str) -> Text {
+  claim succeeds == @has_performer(typed)
   claim if succeeds { @departures.has(result) and is_same_name(result, typed) }
 
   @find_performer(typed) else fail Refusal.unknown_performer(typed)
@@ -112,6 +121,7 @@ pub fn Stage.departure(self, performer: Str) -> Moment {
 }
 
 fn Stage.cast(self, typed: [Text]) -> Cast {
+  claim succeeds == (not typed.is_empty() and @has_performers(typed))
   claim if succeeds { is_named_by(result, typed) }
   claim if succeeds { result.all(performer => @departures.has(performer)) }
 
@@ -171,6 +181,7 @@ pub fn Stage.log_take(
   now: Moment,
 ) -> Size {
   require index < @moves.size
+  claim succeeds == (not (old @moves[index].is_dropped) and @has_performers(performers))
   claim if succeeds {
     every earlier in old @moves[index].takes { earlier.number < result }
   }
@@ -190,6 +201,7 @@ pub fn Stage.log_take(
 // Corrects a take. With no performers, it keeps its cast.
 pub fn Stage.amend_take(edit self, index: Size, number: Int, rating: Rating, performers: [Text]) {
   require index < @moves.size
+  claim succeeds == (1 <= number <= @moves[index].takes.size and @has_performers(performers))
 
   move = @moves[index]
   if not (1 <= number <= move.takes.size) { fail Refusal.unknown_take(move.name, number) }
