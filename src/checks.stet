@@ -125,10 +125,18 @@ pub fn is_checked_since(checks: [Check], equipment: Equipment, position: Size) -
   next_check(checks, equipment, position) is not none
 }
 
+spec fn is_good_check(check: Check, equipment: Equipment) -> Bool {
+  check.equipment == equipment and check.finding is :passed | :routine_refit | :slipped_refit
+}
+
 // Returns the index of the calibration that a take at `position` was shot under, which is the last
 // good check or refit of this equipment before it.
 pub fn calibration(checks: [Check], equipment: Equipment, position: Size) -> Size? {
   require position <= checks.size
+  claim if result is some(index) { index < position and is_good_check(checks[index], equipment) }
+  claim every other in 0..position {
+    if is_good_check(checks[other], equipment) { result is some(index) and other <= index }
+  }
 
   checks[..position].find_last_where(check => check.is_of(equipment) and check.finding.is_good)
 }
@@ -162,4 +170,28 @@ pub proof fn failed_cameras_spare_nobody(
   require position <= checks.size, later.equipment is :cameras, later.finding is :failed
   require every index in position..checks.size { checks[index].equipment is not :cameras }
   claim is_doubted(checks + [later], cast, position)
+}
+
+// A take isn't trusted if the first check of the markers of someone in it finds a fault.
+pub proof fn faulty_markers_spare_no_take(
+  checks: [Check],
+  later: Check,
+  cast: [Text],
+  position: Size,
+) {
+  require position <= checks.size, later.finding is :failed | :slipped_refit
+  require later.equipment is :markers(performer) and cast.has(performer)
+  require every index in position..checks.size { checks[index].equipment != later.equipment }
+  claim is_doubted(checks + [later], cast, position)
+}
+
+// Once equipment has had a good check after a take, no later fault in it costs anyone that take.
+pub proof fn good_check_protects_earlier_takes(
+  checks: [Check],
+  later: Check,
+  cast: [Text],
+  position: Size,
+) {
+  require any index in position..checks.size { is_good_check(checks[index], later.equipment) }
+  claim is_doubted(checks + [later], cast, position) == is_doubted(checks, cast, position)
 }
