@@ -18,6 +18,9 @@ Options is cli.Cli { file as "-f --file FILE", command as "COMMAND" }
 
 type NoLog {}
 
+// Files change only by `io.update`, which takes turns with other runs and saves all or nothing.
+claim never uses files except [files.read, io.update]
+
 // Only adding a performer starts a log. Otherwise a failed check that was logged in the wrong
 // folder would seem to have been recorded.
 fn load(saved: [u8]?, command: Command) -> Stage {
@@ -30,6 +33,9 @@ fn load(saved: [u8]?, command: Command) -> Stage {
 // Returns the answer once the change is safely on the disk. Other runs wait meanwhile, so two
 // operators can't be given the same take number.
 fn run(log: Path, command: Command) -> Text {
+  claim before io.update(path: path) { command.changes_stage() and path == log }
+  claim if succeeds and command.changes_stage() { io.update returned _ }
+
   now = Clock.now()
   if not command.changes_stage() {
     contents = io.read(log) catch io.Error { reason: :missing, .. } { fail NoLog {} }
@@ -57,6 +63,10 @@ fn report_damage(reason: Str) -> u8 {
 }
 
 fn main() -> u8 {
+  // No answer is printed until the command has been saved, and no command is carried out twice.
+  claim before io.write_stdout(printed) { last run returned answered and printed == answered.bytes }
+  claim run.calls.size <= 1
+
   options = cli.read<Options>("retake") catch e { return cli.report(e) }
   log: Path = options.file?.path() else "retake.json"
   answer = run(log, options.command) catch e {

@@ -308,6 +308,34 @@ test "whatever fails, a take or a check is saved whole or not at all" with scena
   })
 }
 
+test "whatever fails, each other change is saved whole or not at all" with scenarios {
+  command = each(
+    "performer Tama 2099-01-17 09:00",
+    "move run Ana",
+    "drop walk",
+    "markers Tama fail",
+    "refit Tama slipped",
+    "amend haka 1 reject",
+    "amend-check 1 fail",
+  )
+  with_stage(() => {
+    for arguments in ["take haka ok", "cameras pass"] { _ = retake(arguments) }
+    check_all_or_nothing(command, reads: ["list", "picks"])
+  })
+}
+
+test "a new log survives faults, and two operators who start it at once" with scenarios {
+  is_race = each(false, true)
+  scenarios.run(main, autostart: false, () => {
+    (first, second) = ("performer Ana 2099-01-16 17:00", "performer Tama 2099-01-14 12:30")
+    if is_race {
+      check_concurrent(first, second, reads: ["list Ana", "list Tama"])
+    } else {
+      check_all_or_nothing(first, reads: ["list Ana"])
+    }
+  })
+}
+
 test "a director's second thoughts reopen a move" with scenarios {
   with_stage(() => {
     _ = retake("take walk best Tama")
