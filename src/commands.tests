@@ -4,206 +4,308 @@
 import json
 
 type Person = ana | mere | tama
-type MoveName = walk | duel
-type Hour = Int where 1 <= it <= 3
-type Nth = Int where 0 <= it <= 5
-data People { lead: Person, partner: Person }
 
+// These are planned in this order, which isn't that of their names.
+type MoveName = walk | duel | haka | crawl
+type Hour = Int where 1 <= it <= 3
+type Nth = Int where 0 <= it <= 7
+
+// A cast as it's typed: in any order, and perhaps with repeats.
+type People = List<Person> where 1 <= it.size <= 3
+
+// A take or an amendment with no People doesn't name its cast.
 type Step =
   | plan(MoveName, People)
   | drop(MoveName)
   | leave(Person, Hour)
-  | shoot(MoveName, Rating, People)
-  | amend(Nth, Rating, People)
+  | set_clock(Hour)  // It may go backward.
+  | shoot(MoveName, Rating, People?)
+  | amend(Nth, Rating, People?)
   | check(Person?, Correction)
   | amend_check(Nth, Correction)
 
-fn People.names(self) -> List<Text> {
-  Person.all.filter(person => person == @lead or person == @partner).map(person => "{person.name}")
+fn members(people: [Person]) -> List<Person> { Person.all.filter(person => people.has(person)) }
+
+fn names(people: [Person], separator: Str) -> Text {
+  people.map(person => "{person.name}").join(separator)
 }
+
+// The names were added in lower case.
+fn typed(people: People?) -> Text { names(people else return "", " ").upper_ascii() }
+
+fn clock_text(hour: Int) -> Text { "Tue 12 Jan 2027 0{hour}:00" }
+
+fn moves_text(count: Int) -> Text {
+  if count == 1 { "1 move" } else { "{count} moves" }
+}
+
+// Here and below, no person stands for the cameras.
+fn equipment_text(person: Person?) -> Text { "{(person else return "the cameras").name}'s markers" }
 
 data ModelTake {
   move: MoveName,
   number: Int,
   rating: Rating,
-  people: People,
-  is_doubted: Bool = false,
+  cast: List<Person>,
+  faults: List<Int> = [],         // the numbers of the checks that put it in doubt
+  unchecked: List<Person?> = [],  // the equipment that nobody has looked at since
 }
 
-// A check with no person is of the cameras.
+fn ModelTake.equipment(self) -> List<Person?> {
+  var used: List<Person?> = [none]
+  for person in @cast { used.push(person) }
+  used
+}
+
+fn numbers_text(takes: [ModelTake]) -> Text {
+  (if takes.size == 1 { "take " } else { "takes " }) + takes.map(shot => "{shot.number}").join(", ")
+}
+
 data ModelCheck { person: Person?, result: Correction }
 
 // Each event has its index among the takes or the checks.
 type Event = shot(Size) | checked(Size)
 
 type Model {
-  hours: Map<Text, Int> = Map(),
-  casts: Map<MoveName, People> = Map(),  // A dropped move has none.
+  clock: Int = 1,
+  hours: Map<Person, Int> = Map(),
+  casts: Map<MoveName, List<Person>> = Map(),  // A dropped move has none.
   takes: List<ModelTake> = [],
   checks: List<ModelCheck> = [],
   events: List<Event> = [],
 }
 
-fn Model.marked_takes(self) -> List<ModelTake> {
-  var takes = copy @takes
+// Goes through the day from its start, once for each piece of equipment, and marks the takes.
+fn Model.mark_takes(edit self) {
+  for edit shot in @takes { (shot.faults, shot.unchecked) = ([], []) }
   watched: List<Person?> = [none, Person.ana, Person.mere, Person.tama]
   for person in watched {
-    var since_good = List<Size>(), is_faulty = false
+    var since_good = List<Size>(), since_any = List<Size>(), faults = List<Int>()
     for event in @events {
       match event {
-        :shot(index) => if person is none
-            or takes[index].people.lead == person
-            or takes[index].people.partner == person {
+        :shot(index) => if @takes[index].equipment().has(person) {
+          @takes[index].faults.extend(faults)
           since_good.push(index)
+          since_any.push(index)
         }
         :checked(index) => if @checks[index].person == person {
           found = @checks[index].result
-          if found is :fail | :slipped { is_faulty = true }
-          if is_faulty {
-            for at in since_good { takes[at].is_doubted = true }
+          if found is :fail | :slipped {
+            faults.push(index + 1)
+            for at in since_good { @takes[at].faults.push(index + 1) }
           }
 
-          if found is :pass | :routine | :slipped {
-            since_good.clear()
-            is_faulty = false
-          }
+          if found is :pass | :routine | :slipped { (since_good, faults) = ([], []) }
+          if found is not :void { since_any.clear() }
         }
       }
     }
 
-    if is_faulty {
-      for at in since_good { takes[at].is_doubted = true }
-    }
+    for at in since_any { @takes[at].unchecked.push(person) }
   }
-
-  takes
 }
 
-fn Model.pick(self, move: MoveName) -> Int? {
-  sound = @marked_takes().filter(shot => shot.move == move and not shot.is_doubted)
-  best =
-    sound.last_where(shot => shot.rating is :best) else sound.last_where(shot => shot.rating is :ok)
-  best?.number
+fn Model.takes_of(self, move: MoveName) -> List<ModelTake> {
+  @takes.filter(shot => shot.move == move)
+}
+
+fn Model.pick(self, move: MoveName) -> ModelTake? {
+  sound = @takes_of(move).filter(shot => shot.faults.is_empty())
+  sound.last_where(shot => shot.rating is :best) else sound.last_where(shot => shot.rating is :ok)
 }
 
 fn Model.picks(self) -> List<Text> {
   MoveName.all.filter_map(move => if @casts.has(move) {
-    "{move.name} take {try @pick(move)}"
+    "{move.name} take {(try @pick(move)).number}"
   } else {
     none
   })
 }
 
-// The list's headings and moves, in order.
-fn Model.outline(self) -> List<Text> {
+// The moves that haven't been dropped, or those of them that need one performer.
+fn Model.wanted(self, performer: Person?) -> List<MoveName> {
+  MoveName.all.filter(
+    move => @casts.get(move) is some(cast)
+      and cast.any(person => performer is none or person == performer)
+  )
+}
+
+fn Model.heading(self, cast: [Person], deadline: Int) -> Text {
+  first = cast.filter(person => @hours[person] == deadline)
+  who = if first == cast { "" } else { names(first, " and ") + " " }
+  verb = if @clock >= deadline {
+    "ALREADY LEFT"
+  } else if first.size > 1 {
+    "leave"
+  } else {
+    "leaves"
+  }
+
+  "{names(cast, " + ")} ({who}{verb} {clock_text(deadline)})"
+}
+
+// Lists these unfinished moves under their casts.
+fn Model.shot_lines(self, moves: [MoveName]) -> List<Text> {
   var left = List<(Int, List<Text>, Int)>()
-  for index, move in MoveName.all {
-    cast = (@casts.get(move) else continue).names()
-    deadline = cast.map(name => @hours.get(name) else panic("everyone has an hour")).sorted()[0]
-    if @pick(move) is none { left.push((deadline, cast, index)) }
+  for move in moves {
+    deadline = @casts[move].map(person => @hours[person]).sorted()[0]
+    left.push((deadline, @casts[move].map(person => "{person.name}"), Int(move)))
   }
 
   var lines = List<Text>()
-  for (_, cast, index) in left.sorted() {
-    lines.push_unique(cast.join(" + "))
-    lines.push(MoveName.all[index].name)
+  for (deadline, _, index) in left.sorted() {
+    move = MoveName.all[index]
+    takes = @takes_of(move)
+    lost = takes.filter(shot => shot.rating is not :reject and not shot.faults.is_empty())
+    reason = match (takes.size, lost.size) {
+      (0, _) => "not shot yet"
+      (_, 0) => "no approved take"
+      else => "RESHOOT: doubt on {numbers_text(lost)}"
+    }
+
+    lines.push_unique(@heading(@casts[move], deadline))
+    lines.push("{move.name} next take {takes.size + 1} {reason}")
   }
 
   lines
 }
 
-// Runs a command line on a stage that has been saved and read back.
-fn run(edit stage: Stage, line: Str) -> Text {
-  stage = json.decode_saved<Stage>(json.encode(stage))
-  apply(edit stage, cli.parse<Command>("retake", line.words().list()), Moment.epoch())
+// The checks that are still worth making, in the order in which the finished moves first need them.
+fn Model.reminder(self, performer: Person?) -> List<Text> {
+  needed = @wanted(performer)
+    .filter_map(move => @pick(move))
+    .flat_map(shot => shot.unchecked)
+    .filter(person => person is not some(who) or @hours[who] > @clock)
+  var lines = List<Text>()
+  for person in needed {
+    lines.push_unique(
+      "Check these before anyone leaves, since a fault could still reopen finished moves:"
+    )
+    lines.push_unique(
+      "{equipment_text(person)} {moves_text(needed.count(other => other == person))}"
+    )
+  }
+
+  lines
 }
 
-fn outline_of(list: Str) -> List<Text> {
-  list.lines().filter_map(line => if line.contains(" (") {
-    "{line.cut_text(" (").0}"
-  } else if line.contains("next take") {
-    "{try line.words().first()}"
-  } else {
-    none
-  })
+fn Model.list(self, performer: Person?) -> List<Text> {
+  left = @wanted(performer).filter(move => @pick(move) is none)
+  count = if left.is_empty() { "Nothing is" } else { moves_text(left.size) }
+  scope = if performer is some(who) { " with {who.name}" } else { "" }
+  @shot_lines(left) + ["{count} left to shoot{scope}."] + @reminder(performer)
+}
+
+// Runs a command line, and returns the lines that it prints, without blank ones or padding.
+fn Model.run(self, edit stage: Stage, line: Str) -> List<Text> {
+  now = time.parse("2027-01-12T0{@clock}:00:00+13:00") else panic("that's a time")
+  printed = apply(edit stage, cli.parse<Command>("retake", line.words().list()), now)
+  printed.lines().filter(row => not row.is_blank()).map(row => row.words().list().join(" "))
 }
 
 fn check_line(person: Person?, result: Correction) -> Text? {
   match (person, result) {
     (none, :pass | :fail) => "cameras {result.name}"
-    (some(who), :pass | :fail) => "markers {who.name} {result.name}"
-    (some(who), :routine | :slipped) => "refit {who.name} {result.name}"
+    (some(who), :pass | :fail) => "markers {typed([who])} {result.name}"
+    (some(who), :routine | :slipped) => "refit {typed([who])} {result.name}"
     else => none
   }
 }
 
+// Takes a step in the model and on the stage, and then saves the stage and reads it back.
 fn Model.follow(edit self, edit stage: Stage, step: Step) {
   match step {
     :plan(move, people) => {
-      @casts[move] = people
-      _ = run(edit stage, "move {move.name} {people.lead.name} {people.partner.name}")
+      @casts[move] = members(people)
+      expect @run(edit stage, "move {move.name} {typed(people)}")
+        == ["{move.name} is planned for {names(members(people), " + ")}."]
     }
     :drop(move) => {
       _ = @casts.swap_remove(move)
-      _ = run(edit stage, "drop {move.name}")
+      expect @run(edit stage, "drop {move.name}") == ["{move.name} is dropped."]
     }
     :leave(person, hour) => {
-      @hours[person.name] = hour
-      _ = run(edit stage, "performer {person.name} 2027-01-12 0{hour}:00")
+      @hours[person] = hour
+      expect @run(edit stage, "performer {person.name} 2027-01-12 0{hour}:00")
+        == ["{person.name} leaves {clock_text(hour)}."]
     }
+    :set_clock(hour) => @clock = hour
     :shoot(move, rating, people) => {
-      line = "take {move.name} {rating.name} {people.names().join(" ")}"
+      line = "take {move.name.upper_ascii()} {rating.name} {typed(people)}"
       if not @casts.has(move) {
-        expect run(edit stage, line) fails Refusal.dropped_move(_)
+        expect @run(edit stage, line) fails Refusal.dropped_move(_)
         return
       }
 
-      number = @takes.count(shot => shot.move == move) + 1
+      number = @takes_of(move).size + 1
+      cast = if people is some(named) { members(named) } else { @casts[move] }
       @events.push(:shot(@takes.size))
-      @takes.push(ModelTake { move, number, rating, people })
-      expect run(edit stage, line).starts_with("{move.name} take {number}:")
+      @takes.push(ModelTake { move, number, rating, cast })
+      expect @run(edit stage, line)[0].starts_with("{move.name} take {number}:")
     }
     :amend(nth, rating, people) => {
       edit shot = @takes.get(nth) else return
-      (shot.rating, shot.people) = (rating, people)
-      _ = run(
-        edit stage,
-        "amend {shot.move.name} {shot.number} {rating.name} {people.names().join(" ")}",
-      )
+      shot.rating = rating
+      if people is some(named) { shot.cast = members(named) }
+      line = "amend {shot.move.name} {shot.number} {rating.name} {typed(people)}"
+      _ = @run(edit stage, line)
     }
     :check(person, result) => {
-      _ = run(edit stage, check_line(person, result) else return)
+      _ = @run(edit stage, check_line(person, result) else return)
       @events.push(:checked(@checks.size))
       @checks.push(ModelCheck { person, result })
     }
     :amend_check(nth, result) => {
-      edit check = @checks.get(nth) else return
       line = "amend-check {nth + 1} {result.name}"
-      if check.person is none and result is :routine | :slipped {
-        expect run(edit stage, line) fails Refusal.refit_of_cameras
+      if nth >= @checks.size {
+        expect @run(edit stage, line) fails Refusal.unknown_check(_)
         return
       }
 
-      check.result = result
-      _ = run(edit stage, line)
+      if @checks[nth].person is none and result is :routine | :slipped {
+        expect @run(edit stage, line) fails Refusal.refit_of_cameras
+        return
+      }
+
+      @checks[nth].result = result
+      _ = @run(edit stage, line)
     }
+  }
+
+  @mark_takes()
+  stage = Stage.decode(json.encode(stage))
+}
+
+// Compares the commands that only print.
+fn Model.expect_views(self, edit stage: Stage) {
+  picks = @run(edit stage, "picks")
+    .filter(line => line.contains("take"))
+    .map(line => line.words().list()[..3].join(" "))
+  expect picks == @picks()
+  expect @run(edit stage, "list") == @list(none)
+  for person in Person.all {
+    expect @run(edit stage, "list {typed([person])}") == @list(person)
   }
 }
 
-test "the numbers, the picks and the list match the model after every step" (steps: List<Step>) {
+fn expect_day(steps: [Step]) {
   var stage = Stage(), model = Model {}
-  for person in Person.all { model.follow(edit stage, :leave(person, 2)) }
-  for move in MoveName.all {
-    model.follow(edit stage, :plan(move, People { lead: :mere, partner: :mere }))
-  }
-
+  morning: List<Step> = [
+    :leave(:tama, 2),
+    :leave(:ana, 3),
+    :leave(:mere, 3),
+    :plan(:walk, [:mere]),
+    :plan(:duel, [:tama, :ana]),
+    :plan(:haka, [:ana]),
+    :plan(:crawl, [:mere]),
+  ]
+  for step in morning { model.follow(edit stage, step) }
   for step in steps {
     model.follow(edit stage, step)
-    picks = run(edit stage, "picks")
-      .lines()
-      .filter(line => line.contains("take"))
-      .map(line => line.words().list()[..3].join(" "))
-    expect picks == model.picks()
-    expect outline_of(run(edit stage, "list")) == model.outline()
+    model.expect_views(edit stage)
   }
+}
+
+test "the commands print what the model does, after every step" (steps: List<Step>) {
+  expect_day(steps)
 }
