@@ -8,7 +8,9 @@ type Person = ana | mere | tama
 // These are planned in this order, which isn't that of their names.
 type MoveName = walk | duel | haka | crawl
 type Hour = Int where 1 <= it <= 3
-type Nth = Int where 0 <= it <= 7
+
+// Chooses a take or a check, by counting round those that there are.
+type Nth = Int where 0 <= it < 40
 
 // A cast as it's typed: in any order, and perhaps with repeats.
 type People = List<Person> where 1 <= it.size <= 3
@@ -47,8 +49,10 @@ data ModelTake {
   number: Int,
   rating: Rating,
   cast: List<Person>,
-  faults: List<Int> = [],         // the numbers of the checks that put it in doubt
-  unchecked: List<Person?> = [],  // the equipment that nobody has looked at since
+  hour: Int,
+  calibrations: List<(Person?, Int)> = [],  // the numbers of the good checks that it was shot under
+  faults: List<Int> = [],                   // the numbers of the checks that put it in doubt
+  unchecked: List<Person?> = [],            // the equipment that nobody has looked at since
 }
 
 fn ModelTake.equipment(self) -> List<Person?> {
@@ -61,7 +65,28 @@ fn numbers_text(takes: [ModelTake]) -> Text {
   (if takes.size == 1 { "take " } else { "takes " }) + takes.map(shot => "{shot.number}").join(", ")
 }
 
-data ModelCheck { person: Person?, result: Correction }
+fn ModelTake.calibrations_text(self) -> Text {
+  @equipment()
+    .map(person => {
+      label = if person is some(who) { who.name } else { "cameras" }
+      found = @calibrations.first_where(pair => pair.0 == person) else return "{label} unchecked"
+      "{label} #{found.1}"
+    })
+    .join(", ")
+}
+
+data ModelCheck { person: Person?, result: Correction, hour: Int }
+
+fn ModelCheck.text(self) -> Text {
+  what = equipment_text(@person)
+  match @result {
+    :pass => "{what} passed"
+    :fail => "{what} FAILED"
+    :routine => "{what} were refitted"
+    :slipped => "{what} had SLIPPED, and were refitted"
+    :void => "void (it was for {what})"
+  }
+}
 
 // Each event has its index among the takes or the checks.
 type Event = shot(Size) | checked(Size)
@@ -69,7 +94,8 @@ type Event = shot(Size) | checked(Size)
 type Model {
   clock: Int = 1,
   hours: Map<Person, Int> = Map(),
-  casts: Map<MoveName, List<Person>> = Map(),  // A dropped move has none.
+  casts: Map<MoveName, List<Person>> = Map(),
+  dropped: Set<MoveName> = Set(),
   takes: List<ModelTake> = [],
   checks: List<ModelCheck> = [],
   events: List<Event> = [],
@@ -77,14 +103,19 @@ type Model {
 
 // Goes through the day from its start, once for each piece of equipment, and marks the takes.
 fn Model.mark_takes(edit self) {
-  for edit shot in @takes { (shot.faults, shot.unchecked) = ([], []) }
+  for edit shot in @takes {
+    (shot.calibrations, shot.faults, shot.unchecked) = ([], [], [])
+  }
+
   watched: List<Person?> = [none, Person.ana, Person.mere, Person.tama]
   for person in watched {
     var since_good = List<Size>(), since_any = List<Size>(), faults = List<Int>()
+    var last_good: Int? = none
     for event in @events {
       match event {
         :shot(index) => if @takes[index].equipment().has(person) {
           @takes[index].faults.extend(faults)
+          if last_good is some(number) { @takes[index].calibrations.push((person, number)) }
           since_good.push(index)
           since_any.push(index)
         }
@@ -95,7 +126,10 @@ fn Model.mark_takes(edit self) {
             for at in since_good { @takes[at].faults.push(index + 1) }
           }
 
-          if found is :pass | :routine | :slipped { (since_good, faults) = ([], []) }
+          if found is :pass | :routine | :slipped {
+            (since_good, faults, last_good) = ([], [], index + 1)
+          }
+
           if found is not :void { since_any.clear() }
         }
       }
@@ -114,19 +148,10 @@ fn Model.pick(self, move: MoveName) -> ModelTake? {
   sound.last_where(shot => shot.rating is :best) else sound.last_where(shot => shot.rating is :ok)
 }
 
-fn Model.picks(self) -> List<Text> {
-  MoveName.all.filter_map(move => if @casts.has(move) {
-    "{move.name} take {(try @pick(move)).number}"
-  } else {
-    none
-  })
-}
-
 // The moves that haven't been dropped, or those of them that need one performer.
 fn Model.wanted(self, performer: Person?) -> List<MoveName> {
   MoveName.all.filter(
-    move => @casts.get(move) is some(cast)
-      and cast.any(person => performer is none or person == performer)
+    move => not @dropped.has(move) and (performer is not some(who) or @casts[move].has(who))
   )
 }
 
@@ -196,6 +221,75 @@ fn Model.list(self, performer: Person?) -> List<Text> {
   @shot_lines(left) + ["{count} left to shoot{scope}."] + @reminder(performer)
 }
 
+fn Model.picks(self) -> List<Text> {
+  lines = @wanted(none)
+    .filter_map(move => @pick(move))
+    .map(
+      shot => "{shot.move.name} take {shot.number} {shot.rating.name} {shot.calibrations_text()}"
+    )
+  lines + ["{moves_text(lines.size)} finished."]
+}
+
+fn Model.standing(self, move: MoveName) -> Text {
+  if @dropped.has(move) { return "{move.name} is dropped." }
+  picked = @pick(move) else return "{move.name} is still to shoot."
+  "{move.name} is finished, with take {picked.number}."
+}
+
+fn Model.check_lines(self) -> List<Text> {
+  if @checks.is_empty() { return ["No checks have been logged."] }
+  List.filled_by(@checks.size, i => "#{i + 1} {clock_text(@checks[i].hour)} {@checks[i].text()}")
+}
+
+// What logging or amending the check at `index` prints, where `before` is the model as it was.
+fn Model.check_answer(self, before: Model, index: Size) -> List<Text> {
+  check = @checks[index]
+  var lines: List<Text> = ["Check {index + 1}: {check.text()}."]
+  latest = @checks.last_where(other => other.person == check.person and other.result is not :void)
+  if latest?.result is some(:fail) {
+    lines.push(
+      "New takes with {equipment_text(check.person)} are in doubt until a good check is logged."
+    )
+  }
+
+  changes = @wanted(none).filter_map(move => @change_line(before, move))
+  if changes.is_empty() { return lines }
+
+  left = @wanted(none).filter(move => @pick(move) is none)
+  total = if left.is_empty() {
+    "Nothing is left to shoot."
+  } else {
+    "{moves_text(left.size)} left to shoot in all."
+  }
+
+  lines + changes + @shot_lines(left.filter(move => before.pick(move) is not none)) + [total]
+}
+
+// Says which of a move's takes a check has put in doubt or cleared, if any, and what to use now.
+fn Model.change_line(self, before: Model, move: MoveName) -> Text? {
+  was_sound = before.takes_of(move).map(shot => shot.faults.is_empty())
+  doubted =
+    @takes_of(move).filter(shot => was_sound[shot.number - 1] and not shot.faults.is_empty())
+  cleared =
+    @takes_of(move).filter(shot => not was_sound[shot.number - 1] and shot.faults.is_empty())
+  change = match (doubted.size, cleared.size) {
+    (0, 0) => return none
+    (_, 0) => "doubt on {numbers_text(doubted)}"
+    (0, _) => "{numbers_text(cleared)} cleared"
+    else => "doubt on {numbers_text(doubted)}; {numbers_text(cleared)} cleared"
+  }
+
+  outcome = match (before.pick(move)?.number, @pick(move)?.number) {
+    (none, none) => "still to shoot"
+    (some(_), none) => "RESHOOT"
+    (some(was), some(number)) if was == number => "keeps take {number}"
+    (_, some(number)) if doubted.is_empty() => "now uses take {number}"
+    (_, some(number)) => "falls back to take {number}"
+  }
+
+  "{move.name} {change} {outcome}"
+}
+
 // Runs a command line, and returns the lines that it prints, without blank ones or padding.
 fn Model.run(self, edit stage: Stage, line: Str) -> List<Text> {
   now = time.parse("2027-01-12T0{@clock}:00:00+13:00") else panic("that's a time")
@@ -212,16 +306,40 @@ fn check_line(person: Person?, result: Correction) -> Text? {
   }
 }
 
+// Runs a command that logs or amends the take at `index`, as the model already has. A take may be
+// in doubt by several checks, and the answer may name any of those.
+fn Model.expect_take(edit self, edit stage: Stage, line: Str, index: Size) {
+  @mark_takes()
+  shot = @takes[index]
+  printed = @run(edit stage, line)
+  planned = @casts[shot.move]
+  stand_in = if shot.cast == planned { "" } else { " (planned for {names(planned, " + ")})" }
+  first = "{shot.move.name} take {shot.number}: {shot.rating.name}, with {names(shot.cast, " + ")}{stand_in}."
+  if shot.faults.is_empty() {
+    expect printed == [first, @standing(shot.move)]
+  } else {
+    expect shot.faults.any(
+      number => printed == [
+        first,
+        "It's in doubt, by check {number}: {@checks[number - 1].text()}.",
+        @standing(shot.move),
+      ]
+    )
+  }
+}
+
 // Takes a step in the model and on the stage, and then saves the stage and reads it back.
 fn Model.follow(edit self, edit stage: Stage, step: Step) {
+  before = copy self
   match step {
     :plan(move, people) => {
       @casts[move] = members(people)
+      _ = @dropped.swap_remove(move)
       expect @run(edit stage, "move {move.name} {typed(people)}")
         == ["{move.name} is planned for {names(members(people), " + ")}."]
     }
     :drop(move) => {
-      _ = @casts.swap_remove(move)
+      _ = @dropped.add(move)
       expect @run(edit stage, "drop {move.name}") == ["{move.name} is dropped."]
     }
     :leave(person, hour) => {
@@ -232,7 +350,7 @@ fn Model.follow(edit self, edit stage: Stage, step: Step) {
     :set_clock(hour) => @clock = hour
     :shoot(move, rating, people) => {
       line = "take {move.name.upper_ascii()} {rating.name} {typed(people)}"
-      if not @casts.has(move) {
+      if @dropped.has(move) {
         expect @run(edit stage, line) fails Refusal.dropped_move(_)
         return
       }
@@ -240,48 +358,66 @@ fn Model.follow(edit self, edit stage: Stage, step: Step) {
       number = @takes_of(move).size + 1
       cast = if people is some(named) { members(named) } else { @casts[move] }
       @events.push(:shot(@takes.size))
-      @takes.push(ModelTake { move, number, rating, cast })
-      expect @run(edit stage, line)[0].starts_with("{move.name} take {number}:")
+      @takes.push(ModelTake { move, number, rating, cast, hour: @clock })
+      @expect_take(edit stage, line, @takes.size - 1)
     }
     :amend(nth, rating, people) => {
-      edit shot = @takes.get(nth) else return
+      if @takes.is_empty() { return }
+      index = nth % @takes.size
+      edit shot = @takes[index]
       shot.rating = rating
       if people is some(named) { shot.cast = members(named) }
       line = "amend {shot.move.name} {shot.number} {rating.name} {typed(people)}"
-      _ = @run(edit stage, line)
+      @expect_take(edit stage, line, index)
     }
     :check(person, result) => {
-      _ = @run(edit stage, check_line(person, result) else return)
+      line = check_line(person, result) else return
       @events.push(:checked(@checks.size))
-      @checks.push(ModelCheck { person, result })
+      @checks.push(ModelCheck { person, result, hour: @clock })
+      @mark_takes()
+      expect @run(edit stage, line) == @check_answer(before, @checks.size - 1)
     }
     :amend_check(nth, result) => {
-      line = "amend-check {nth + 1} {result.name}"
-      if nth >= @checks.size {
+      index = nth % (@checks.size + 1)
+      line = "amend-check {index + 1} {result.name}"
+      if index == @checks.size {
         expect @run(edit stage, line) fails Refusal.unknown_check(_)
         return
       }
 
-      if @checks[nth].person is none and result is :routine | :slipped {
+      if @checks[index].person is none and result is :routine | :slipped {
         expect @run(edit stage, line) fails Refusal.refit_of_cameras
         return
       }
 
-      @checks[nth].result = result
-      _ = @run(edit stage, line)
+      @checks[index].result = result
+      @mark_takes()
+      expect @run(edit stage, line) == @check_answer(before, index)
     }
   }
 
-  @mark_takes()
   stage = Stage.decode(json.encode(stage))
+}
+
+fn Model.expect_history(self, edit stage: Stage, move: MoveName) {
+  printed = @run(edit stage, "show {move.name}")
+  takes = @takes_of(move)
+  expect printed.size == takes.size + 1 and printed.last() == @standing(move)
+  for index, shot in takes {
+    row = "take {shot.number} {shot.rating.name} {clock_text(shot.hour)} {shot.calibrations_text()}"
+    if shot.faults.is_empty() {
+      expect printed[index] == row
+    } else {
+      expect shot.faults.any(number => printed[index] == "{row} in doubt, by check {number}")
+    }
+  }
 }
 
 // Compares the commands that only print.
 fn Model.expect_views(self, edit stage: Stage) {
-  picks = @run(edit stage, "picks")
-    .filter(line => line.contains("take"))
-    .map(line => line.words().list()[..3].join(" "))
-  expect picks == @picks()
+  for move in MoveName.all { @expect_history(edit stage, move) }
+  expect @run(edit stage, "picks") == @picks()
+  expect @run(edit stage, "checks") == @check_lines()
   expect @run(edit stage, "list") == @list(none)
   for person in Person.all {
     expect @run(edit stage, "list {typed([person])}") == @list(person)
