@@ -2,6 +2,7 @@
 // looks outward from a take for a fault, the model goes through the day, and marks takes as it
 // goes.
 import json
+import random
 
 type Person = ana | mere | tama
 
@@ -444,4 +445,33 @@ fn expect_day(steps: [Step]) {
 
 test "the commands print what the model does, after every step" (steps: List<Step>) {
   expect_day(steps)
+}
+
+fn draw<T: Copy>(edit rng: random.Rng, choices: [T]) -> T {
+  rng.choice(choices) else panic("there's always a choice")
+}
+
+// Draws a step as a stage would take it: mostly takes with the planned cast, and checks.
+fn busy_step(edit rng: random.Rng) -> Step {
+  (move, person) = (draw(edit rng, MoveName.all), draw(edit rng, Person.all))
+  (rating, result) = (draw(edit rng, Rating.all), draw(edit rng, Correction.all))
+  people = List.filled_by(rng.between(1, 3), _ => draw(edit rng, Person.all))
+  match rng.below(20) {
+    0..=6 => :shoot(move, rating, none)
+    7 => :shoot(move, rating, people)
+    8..=10 => :check(none, draw(edit rng, [Correction.pass, :pass, :fail]))
+    11..=13 => :check(person, result)
+    14 => :amend(rng.below(40), rating, if rng.chance(0.5) { people } else { none })
+    15 | 16 => :amend_check(rng.below(40), result)
+    17 => if rng.chance(0.3) { :drop(move) } else { :plan(move, people) }
+    18 => :leave(person, rng.between(1, 3))
+    else => :set_clock(rng.between(1, 3))
+  }
+}
+
+// A generated list of steps is seldom long enough for a fallback on a fallback.
+test "the commands print what the model does, through a long and busy day" (seed: u64) {
+  set_time_limit(120s)
+  var rng = random.new(seed)
+  expect_day(List.filled_by(60, _ => busy_step(edit rng)))
 }
