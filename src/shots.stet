@@ -56,6 +56,10 @@ fn unfinished(stage: Stage) -> List<Size> {
 // deadline don't swap places on the list as their moves are finished.
 fn casts_of(stage: Stage, indexes: [Size]) -> List<Cast> {
   claim every index in indexes { result.has(stage.moves[index].cast) }
+  claim every cast in result {
+    any index in indexes { stage.moves[index].cast == cast }
+  }
+
   claim every i in 0..result.size {
     every j in 0..i { result[j] != result[i] }
   }
@@ -69,6 +73,7 @@ fn group_for(stage: Stage, cast: Cast, indexes: [Size]) -> Group {
   proved require every index in indexes { index < stage.moves.size }
   proved require is_ascending(indexes)
   claim is_ascending(result.moves)
+  claim if any index in indexes { stage.moves[index].cast == cast } { not result.moves.is_empty() }
 
   moves = indexes.filter(index => stage.moves[index].cast == cast)
   Group { cast, deadline: deadline_of(stage, cast), moves }
@@ -87,6 +92,9 @@ pub fn remaining(stage: Stage) -> List<Group> {
       is_remaining(stage, index) and stage.moves[index].cast == group.cast
     }
   }
+
+  // No cast is called back with nothing to shoot.
+  claim every group in result { not group.moves.is_empty() }
 
   // No cast and no move is listed twice.
   claim every i in 0..result.size {
