@@ -28,6 +28,10 @@ SPEC.md leaves these open. Each says what the program does today.
    comes first.
 6. What the command says it logged is saved, whole, even if the power fails or two operators log at
    once.
+7. Takes and checks are logged as they were given, and keep their order. Only `amend` changes a
+   take's rating or cast, and only `amend-check` changes a finding.
+8. No two moves share a name, and no two performers do. Every cast and every marker check names
+   known performers. A log that breaks this is refused, and never repaired by guessing.
 
 ## Other rules
 - Which takes a check covers goes by the order of logging, and never by the computer's clock.

@@ -57,20 +57,56 @@ failing disk, look at `show` or `checks` before you log the same thing again.
 
 ## What is proved
 
-- A new take's number is higher than every earlier one in its move, and no command removes or
-  renumbers a take.
+The proofs cover every command that runs to its end. They don't rule out a crash.
+
+What a command does to the log:
+
+- A take is logged for the move that was named, with the rating given, and with the cast that was
+  named or else the planned one. Its place is after every check so far, and its number is higher
+  than every earlier one in its move.
+- `cameras`, `markers` and `refit` each add one check at the end, with the equipment and the finding
+  that they were given.
+- No command removes, reorders or renumbers a take or a check. Only `amend` changes a take's rating
+  or cast, and only `amend-check` changes a finding. Each changes just the one that was named, to
+  what was given.
+- `performer`, `move` and `drop` change only the performer or the move that they name. No command
+  gives two moves, or two performers, the same name.
+- A command is refused exactly when it names an unknown performer, move, take or check, plans a move
+  with no cast, logs a take of a dropped move, refits the cameras, or gives an impossible time. A
+  refused command changes nothing.
+- A change is answered only after its save has succeeded, and a command that only prints never writes.
+
+What is worked out from the log:
+
 - A take is in doubt exactly when a fault was found in the cameras, or in the markers of someone in
   that take, with no good check of the same equipment between the take and the fault. Logging
   another check never lifts doubt.
+- A take's calibration is the last good check or refit of that equipment before it.
 - A move has a take to use exactly when it has an approved take that is free of doubt. The one
   picked is the best rated of those, and the latest of equals.
 - The remaining shots are exactly the unfinished moves that haven't been dropped, each once, under
-  its cast. The casts are in order of their earliest departures.
+  its cast. No other cast is listed, and they are in order of their earliest departures.
+
+## What is checked on every read
+
+A log that was edited by hand is refused, with exit code 3, and left as it is, if:
+
+- a move's takes aren't numbered 1, 2, 3 and so on, or a take comes after more checks than there are;
+- a cast or a check has someone who isn't a performer, spelled exactly as in `departures`;
+- two moves, or two performers, have names that match;
+- the cameras were refitted.
+
+An edit that leaves the log consistent, such as a changed rating or a deleted last take, can't be
+noticed.
 
 ## What is only tested
 
-Reading the command line, matching names, New Zealand time, the printed text (including one
-performer's list, the calibrations shown and the checks still worth making), and saving the log.
-The tests compare the printed numbers, picks and list with an independent model on generated days,
-cut the power during saves, and run several commands at once. A log whose take numbers or casts
-don't add up is refused each time it's read.
+- **Reading the command line,** which spellings of a name match, and New Zealand time. The proofs
+  take these as given.
+- **All of the printed text.** That includes the doubt, fallbacks and reshoots that a check reports,
+  one performer's list, the calibrations shown and the checks still worth making. On generated days
+  with four moves and three performers, every command's answer is compared with an independent
+  model's, apart from its spacing.
+- **Saving the log:** that the file holds what the command did, whole, after a power cut or when two
+  operators log at once. The tests cut the power during each kind of change, and run commands at
+  the same time, including a week of 1,200 takes through the built program.
