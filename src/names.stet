@@ -50,6 +50,9 @@ pub spec fn is_named_by(cast: [Text], typed: [Text]) -> Bool {
 // Returns none if there are no performers.
 pub fn cast_of(performers: [Text]) -> Cast? {
   claim (result is none) == performers.is_empty()
+  claim if result is some(cast) {
+    cast.all(member => performers.has(member)) and performers.all(member => cast.has(member))
+  }
 
   var members = performers.sorted()
   members.dedup()
