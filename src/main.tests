@@ -309,6 +309,7 @@ test "whatever fails, a take or a check is saved whole or not at all" with scena
 }
 
 test "whatever fails, each other change is saved whole or not at all" with scenarios {
+  set_time_limit(120s)
   command = each(
     "performer Tama 2099-01-17 09:00",
     "move run Ana",
