@@ -419,6 +419,37 @@ test "the list names the checks that finished moves still depend on" with scenar
   })
 }
 
+test "a performer's list names their markers for a move that's planned for someone else"
+    with scenarios {
+  // Tama either stands in for Ana, or hands haka over to her after shooting it.
+  shot = each("take walk ok Tama", "take haka ok")
+  with_stage(() => {
+    for arguments in [shot, "move haka Ana", "drop duel"] { _ = retake(arguments) }
+    expect retake("list Tama") == """
+      Nothing is left to shoot with Tama.
+
+      Check these before anyone leaves, since a fault could still reopen finished moves:
+        the cameras     1 move
+        Tama's markers  1 move
+
+      """
+  })
+}
+
+test "a performer's list names their markers when they stay past their time" with scenarios {
+  with_stage(() => {
+    _ = retake("performer Tama 1960-01-01 09:00")
+    for arguments in ["drop duel", "take haka ok", "cameras pass"] { _ = retake(arguments) }
+    expect retake("list Tama") == """
+      Nothing is left to shoot with Tama.
+
+      Check these before anyone leaves, since a fault could still reopen finished moves:
+        Tama's markers  1 move
+
+      """
+  })
+}
+
 test "a log that was edited to reuse a number or misplace a take is refused" with scenarios {
   with_stage(() => {
     for arguments in ["take walk ok", "take walk ok"] { _ = retake(arguments) }
