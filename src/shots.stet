@@ -1,6 +1,6 @@
 // The shots that remain, grouped by cast, in the order in which to shoot them.
-import ./checks { Equipment, is_checked_since }
-import ./moves { has_usable_take }
+import ./checks { Check, Equipment, is_checked_since }
+import ./moves { Move, has_usable_take }
 import ./names { Cast }
 import ./stage { Stage }
 
@@ -115,9 +115,33 @@ pub fn remaining(stage: Stage) -> List<Group> {
   groups
 }
 
+// Whatever the next check of this equipment finds, it won't reopen the move.
+spec fn is_safe_from(move: Move, checks: [Check], equipment: Equipment) -> Bool {
+  move.is_dropped or not has_usable_take(move, checks) or every later: Check {
+    if later.equipment == equipment { has_usable_take(move, checks + [later]) }
+  }
+}
+
 // Counts, for each piece of equipment, the finished moves whose pick it hasn't been checked since.
 // A fault could still reopen those. With a performer, it counts only the moves that need them.
 pub fn awaiting_checks(stage: Stage, performer: Text?, now: Moment) -> Map<Equipment, Int> {
+  // Nobody is sent home while a fault in their own markers could reopen a move, whoever it's for.
+  claim if performer is some(name) and not result.has(:markers(name)) {
+    every move in stage.moves { is_safe_from(move, stage.checks, :markers(name)) }
+  }
+
+  // Nor is any other check left out that could reopen a move on this list, if it can still be made.
+  claim every move in stage.moves {
+    if performer is not some(name) or move.cast.has(name) {
+      (result.has(:cameras) or is_safe_from(move, stage.checks, :cameras))
+        and every member, leaves in stage.departures {
+          leaves <= now
+            or result.has(:markers(member))
+            or is_safe_from(move, stage.checks, :markers(member))
+        }
+    }
+  }
+
   var counts = Map<Equipment, Int>()
   for move in stage.moves {
     if move.is_dropped or (performer is some(name) and not move.cast.has(name)) { continue }
