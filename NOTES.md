@@ -32,6 +32,8 @@ SPEC.md leaves these open. Each says what the program does today.
    take's rating or cast, and only `amend-check` changes a finding.
 8. No two moves share a name, and no two performers do. Every cast and every marker check names
    known performers. A log that breaks this is refused, and never repaired by guessing.
+9. A performer's own list names their markers while a fault in them could still reopen any move,
+   even one that they only stood in for, and even after their departure time.
 
 ## Other rules
 - Which takes a check covers goes by the order of logging, and never by the computer's clock.
@@ -42,5 +44,7 @@ SPEC.md leaves these open. Each says what the program does today.
   second run of numbers, or hide a take from a marker fault.
 - Casts with the same deadline are listed by name, and a cast's moves in the order of planning.
 - A performer who has left stays on the list, marked, and takes with them can still be logged.
+- The checks still worth making go by each finished move's pick, even if it has a safe take to fall
+  back on. A performer's list counts the moves that are planned for them, or whose pick they're in.
 - A take can't be deleted. One that was logged by mistake is amended to `reject`, and keeps its number.
 - Changing a move's planned cast doesn't reopen it. A dropped move can't have new takes.

@@ -198,10 +198,11 @@ fn Model.shot_lines(self, moves: [MoveName]) -> List<Text> {
 
 // The checks that are still worth making, in the order in which the finished moves first need them.
 fn Model.reminder(self, performer: Person?) -> List<Text> {
-  needed = @wanted(performer)
+  needed = @wanted(none)
     .filter_map(move => @pick(move))
+    .filter(shot => performer is not some(who) or (@casts[shot.move] + shot.cast).has(who))
     .flat_map(shot => shot.unchecked)
-    .filter(person => person is not some(who) or @hours[who] > @clock)
+    .filter(person => person is not some(who) or who == performer or @hours[who] > @clock)
   var lines = List<Text>()
   for person in needed {
     lines.push_unique(

@@ -93,8 +93,12 @@ fn total_left(groups: [Group]) -> Text {
 
 // An empty list shouldn't send anyone home while a failed check could still call them back.
 fn check_reminder(stage: Stage, performer: Text?, now: Moment) -> Text {
-  rows: List<List<Text>> = shots.awaiting_checks(stage, performer, now)
-    .map((equipment, count) => ["  {equipment_text(equipment)}", count.with_noun("move", "moves")])
+  var counts = Map<Equipment, Int>()
+  for equipment in shots.awaiting_checks(stage, performer, now) { counts.increment(equipment) }
+  rows: List<List<Text>> = counts.map((equipment, count) => [
+    "  {equipment_text(equipment)}",
+    count.with_noun("move", "moves"),
+  ])
   if rows.is_empty() { return "" }
   "\nCheck these before anyone leaves, since a fault could still reopen finished moves:\n{table_text(rows)}"
 }

@@ -1,6 +1,6 @@
 // The shots that remain, grouped by cast, in the order in which to shoot them.
-import ./checks { Check, Equipment, is_checked_since }
-import ./moves { Move, has_usable_take }
+import ./checks { Check, Equipment, affects, is_checked_since }
+import ./moves { Move, Take, has_usable_take, is_usable }
 import ./names { Cast }
 import ./stage { Stage }
 
@@ -122,43 +122,71 @@ spec fn is_safe_from(move: Move, checks: [Check], equipment: Equipment) -> Bool 
   }
 }
 
-// Counts, for each piece of equipment, the finished moves whose pick it hasn't been checked since.
-// A fault could still reopen those. With a performer, it counts only the moves that need them.
-pub fn awaiting_checks(stage: Stage, performer: Text?, now: Moment) -> Map<Equipment, Int> {
-  // Nobody is sent home while a fault in their own markers could reopen a move, whoever it's for.
-  claim if performer is some(name) and not result.has(:markers(name)) {
-    every move in stage.moves { is_safe_from(move, stage.checks, :markers(name)) }
-  }
-
-  // Nor is any other check left out that could reopen a move on this list, if it can still be made.
-  claim every move in stage.moves {
-    if performer is not some(name) or move.cast.has(name) {
-      (result.has(:cameras) or is_safe_from(move, stage.checks, :cameras))
+// Nobody is sent home unwarned while a fault in their own markers could reopen the move, whoever
+// it's planned for. If it's a move on this list, the same goes for the cameras, and for the markers
+// of everyone who is still here.
+spec fn warns_of_every_risk(
+  named: [Equipment],
+  stage: Stage,
+  move: Move,
+  performer: Text?,
+  now: Moment,
+) -> Bool {
+  (if performer is some(name) {
+    named.has(:markers(name)) or is_safe_from(move, stage.checks, :markers(name))
+  })
+    and if performer is not some(name) or move.cast.has(name) {
+      (named.has(:cameras) or is_safe_from(move, stage.checks, :cameras))
         and every member, leaves in stage.departures {
           leaves <= now
-            or result.has(:markers(member))
+            or named.has(:markers(member))
             or is_safe_from(move, stage.checks, :markers(member))
         }
     }
-  }
+}
 
-  var counts = Map<Equipment, Int>()
-  for move in stage.moves {
-    if move.is_dropped or (performer is some(name) and not move.cast.has(name)) { continue }
-    picked = move.takes[(move.pick(stage.checks) else continue) - 1]
-
-    // The markers of someone who has left can't be checked any more.
-    var used: List<Equipment> = [:cameras]
-    for member in picked.cast {
-      if now < stage.departure(member) { used.push(:markers(member)) }
-    }
-
-    for equipment in used {
-      if not is_checked_since(stage.checks, equipment, picked.position) {
-        counts.increment(equipment)
-      }
+// Returns the equipment that a take was shot with, and that hasn't been checked since.
+fn unchecked_equipment(recorded: Take, checks: [Check]) -> List<Equipment> {
+  require recorded.position <= checks.size
+  claim every equipment in result { affects(equipment, recorded.cast) }
+  claim every later: Check {
+    if is_usable(recorded, checks) and not result.has(later.equipment) {
+      is_usable(recorded, checks + [later])
     }
   }
 
-  counts
+  var used: List<Equipment> = [:cameras]
+  for member in recorded.cast { used.push(:markers(member)) }
+  used.filter(equipment => not is_checked_since(checks, equipment, recorded.position))
+}
+
+// The markers of someone who has left can't be checked any more. But the performer who is asked
+// about may only now be on their way out.
+fn can_check(stage: Stage, equipment: Equipment, performer: Text?, now: Moment) -> Bool {
+  equipment is not :markers(member) or performer == member or now < stage.departure(member)
+}
+
+// Returns the checks that one move is waiting for. A performer's list has only the moves that are
+// planned for them, or whose pick they're in.
+fn awaited_by(stage: Stage, move: Move, performer: Text?, now: Moment) -> List<Equipment> {
+  proved require move.fits(stage.checks)
+  claim warns_of_every_risk(result, stage, move, performer, now)
+
+  if move.is_dropped { return [] }
+  picked = move.takes[(move.pick(stage.checks) else return []) - 1]
+  unchecked = unchecked_equipment(picked, stage.checks)
+  prove every equipment: Equipment {
+    unchecked.has(equipment) or is_safe_from(move, stage.checks, equipment)
+  }
+
+  if performer is some(name) and not move.cast.has(name) and not picked.cast.has(name) { return [] }
+  unchecked.filter(equipment => can_check(stage, equipment, performer, now))
+}
+
+// Returns the equipment that is still worth checking, once for each finished move whose pick it
+// hasn't been checked since.
+pub fn awaiting_checks(stage: Stage, performer: Text?, now: Moment) -> List<Equipment> {
+  claim every move in stage.moves { warns_of_every_risk(result, stage, move, performer, now) }
+
+  stage.moves.flat_map(move => awaited_by(stage, move, performer, now))
 }
