@@ -503,3 +503,13 @@ test "a log that was edited to give two performers one name is refused" with sce
     "two performers are called Ana",
   )
 }
+
+test "a log that was edited to give a performer a blank or unprintable name is refused"
+    with scenarios {
+  name = each("", " ", "Mere\nRangi", "\u{1b}[2JMere")
+  expect_edit_refused(
+    `"departures":{`,
+    `"departures":{` + json.quote(name) + `:"2099-01-01T00:00:00Z",`,
+    `"departures.*": can't be blank or have control characters`,
+  )
+}
