@@ -93,7 +93,7 @@ A log that was edited by hand is refused, with exit code 3, and left as it is, i
 
 - a move's takes aren't numbered 1, 2, 3 and so on, or a take comes after more checks than there are;
 - a cast or a check has someone who isn't a performer, spelled exactly as in `departures`;
-- two moves, or two performers, have names that match;
+- a name is blank or has control characters, or two moves or two performers have names that match;
 - the cameras were refitted.
 
 An edit that leaves the log consistent, such as a changed rating or a deleted last take, can't be

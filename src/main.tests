@@ -510,6 +510,6 @@ test "a log that was edited to give a performer a blank or unprintable name is r
   expect_edit_refused(
     `"departures":{`,
     `"departures":{` + json.quote(name) + `:"2099-01-01T00:00:00Z",`,
-    `"departures.*": can't be blank or have control characters`,
+    `breaks a rule on "departures"`,
   )
 }

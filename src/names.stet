@@ -4,7 +4,7 @@ import unicode
 // Names are printed in lists and tables, so they can't hold line breaks or terminal escapes.
 pub type Name = Text where is_name(it), "can't be blank or have control characters"
 
-fn is_name(text: Str) -> Bool {
+pub fn is_name(text: Str) -> Bool {
   not unicode.trim(text).is_empty() and text.chars.all(c => not c.is_unsafe_to_print())
 }
 

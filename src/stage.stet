@@ -4,13 +4,16 @@ import json { Json }
 import unicode
 import ./checks { Check, Equipment, Finding, keeps_checks, keeps_findings }
 import ./moves { Move, Rating, keeps_ratings_and_casts, keeps_takes }
-import ./names { Cast, Name, are_distinct, cast_of, find_repeat, is_named_by, is_same_name }
+import ./names {
+  Cast, Name, are_distinct, cast_of, find_repeat, is_name, is_named_by, is_same_name,
+}
 
 pub type Stage {
   pub readonly departures: Map<Text, Moment> = Map(),
   pub readonly moves: List<Move> = [],
   pub readonly checks: List<Check> = [],
 }
+  claim every performer, _ in @departures { is_name(performer) }
   claim every move in @moves { move.fits(@checks) }
   claim every move in @moves { move.cast.all(performer => @departures.has(performer)) }
 
@@ -144,7 +147,7 @@ pub fn Stage.move_index(self, typed: Str) -> Size {
 
 // Adds a performer, or changes when one leaves. Returns the name as it was first written.
 pub fn Stage.set_departure(edit self, typed: Name, leaves: Moment) -> Text {
-  name = unicode.trim(typed)
+  name: Name = unicode.trim(typed)
   performer = @find_performer(name) else name
   @departures[performer] = leaves
   performer
