@@ -147,6 +147,7 @@ pub fn Stage.move_index(self, typed: Str) -> Size {
 
 // Adds a performer, or changes when one leaves. Returns the name as it was first written.
 pub fn Stage.set_departure(edit self, typed: Name, leaves: Moment) -> Text {
+  // allow(slow-guard): it reads one short name.
   name: Name = unicode.trim(typed)
   performer = @find_performer(name) else name
   @departures[performer] = leaves
