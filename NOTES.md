@@ -5,7 +5,8 @@ SPEC.md leaves these open. Each says what the program does today.
 
 - **Is a marker refit a fault?** It may be a morning's suiting up, or the mend for a marker that
   slipped. The operator has to say which. Either kind counts as a good check from then on, and only
-  a `slipped` one casts doubt on earlier takes.
+  a `slipped` one casts doubt on earlier takes. So after a `routine` one, no later failed check
+  reaches the takes before it, though nobody checked them. It could count for nothing instead.
 - **What of takes shot after a failed check, and before the next good one?** They were shot on
   equipment known to be faulty, so they are in doubt too.
 - **Does a later good check lift doubt?** No. It shows that the fault was mended, and not that the
@@ -15,7 +16,24 @@ SPEC.md leaves these open. Each says what the program does today.
 - **Are "acceptable" and "approved" the same?** Yes. The ratings are `best`, `ok` and `reject`, and
   the first two are approved.
 - **Does a take with a stand-in finish a move?** Yes, if the director approves it. Marker faults go
-  by who was really in the take, and reshoots go by the move's planned cast.
+  by who was really in the take, and reshoots go by the move's planned cast, even if they have left.
+  So a reshoot isn't on the stand-in's own list until `move` gives it to them.
+- **Should a new cast reopen a finished move?** It doesn't, and `move` doesn't say so. After Ana's
+  walk is finished, `move walk Tama` leaves Tama nothing to shoot. A walk from each needs two names.
+- **Can something be logged late?** Only as if it had just happened. A take that was shot before a
+  camera fault, but logged after the cameras passed again, counts as sound. A failed check that was
+  logged for the wrong performer can be voided, but logged again it misses the takes that the right
+  one has had a good check after. The cure would be a way to say where each belongs.
+- **Should a failed check print the whole list?** It prints the moves that it reopened, and how many
+  are left in all. If it puts no take in doubt, it prints neither. `list` has the rest.
+- **Has a performer left once their time has come?** The list for everyone takes it so, and stops
+  asking for their markers, though takes with them can still be logged. Their own list still asks.
+- **Should a fallback's equipment be checked too?** The list asks only about each move's pick. If
+  someone who is only in the fallback goes home unchecked, and the pick is lost, the fallback is used.
+- **Should a name that's nearly a known one be refused?** `performer` and `move` add it as new, and
+  word their answer as for a change. So `performer Anna`, meant for Ana, leaves Ana's time as it was,
+  and `markers Anna fail` is then accepted and reaches no take. A pasted name with an invisible
+  character or a doubled space is new too. No command removes or renames a performer.
 
 ## Rules that must always hold
 1. A take number is never used twice within a move, and a logged take is never lost.
@@ -30,8 +48,9 @@ SPEC.md leaves these open. Each says what the program does today.
    once.
 7. Takes and checks are logged as they were given, and keep their order. Only `amend` changes a
    take's rating or cast, and only `amend-check` changes a finding.
-8. No two moves share a name, and no two performers do. Every cast and every marker check names
-   known performers. A log that breaks this is refused, and never repaired by guessing.
+8. No name is blank or has control characters. No two moves share a name, and no two performers do.
+   Every cast and every marker check names known performers. A log that breaks this is refused, and
+   never repaired by guessing.
 9. A performer's own list names their markers while a fault in them could still reopen any move,
    even one that they only stood in for, and even after their departure time.
 
@@ -47,4 +66,4 @@ SPEC.md leaves these open. Each says what the program does today.
 - The checks still worth making go by each finished move's pick, even if it has a safe take to fall
   back on. A performer's list counts the moves that are planned for them, or whose pick they're in.
 - A take can't be deleted. One that was logged by mistake is amended to `reject`, and keeps its number.
-- Changing a move's planned cast doesn't reopen it. A dropped move can't have new takes.
+- A dropped move can't have new takes.

@@ -5,6 +5,8 @@ works out which moves need shooting again before each performer leaves.
 
 Build it with `stet build -o tmp/retake`, and put that on your PATH. It keeps its log in
 retake.json in the working folder, or in the file that `--file` names. Times are New Zealand's.
+Operators who share a log should all name the same file, or a symbolic link to it. A copy or a hard
+link becomes a separate log, which gives out the same take numbers.
 
 ## A morning on the stage
 
@@ -32,6 +34,8 @@ The last command prints:
 
 Once the cameras are recalibrated, log `retake cameras pass` and carry on. Before anyone goes home,
 `retake list Tama` says what is left for them, and which checks are still worth making.
+
+Log takes and checks in the order in which they happen, since doubt goes by that order.
 
 ## Commands
 
@@ -86,6 +90,10 @@ What is worked out from the log:
   picked is the best rated of those, and the latest of equals.
 - The remaining shots are exactly the unfinished moves that haven't been dropped, each once, under
   its cast. No other cast is listed, and they are in order of their earliest departures.
+- The checks still worth making include the cameras, and the markers of everyone who is still here,
+  wherever one fault could reopen a move. For one performer, that covers the moves planned for them.
+  Their own markers are included whenever a fault in them could reopen any move, even after their
+  departure time. That no needless check is included isn't proved.
 
 ## What is checked on every read
 
@@ -97,16 +105,17 @@ A log that was edited by hand is refused, with exit code 3, and left as it is, i
 - the cameras were refitted.
 
 An edit that leaves the log consistent, such as a changed rating or a deleted last take, can't be
-noticed.
+noticed, and a deleted take's number is given out again. Never delete a check from the file, since
+later takes would then fall among the wrong checks. Use `amend-check NUMBER void`.
 
 ## What is only tested
 
 - **Reading the command line,** which spellings of a name match, and New Zealand time. The proofs
   take these as given.
 - **All of the printed text.** That includes the doubt, fallbacks and reshoots that a check reports,
-  one performer's list, the calibrations shown and the checks still worth making. On generated days
-  with four moves and three performers, every command's answer is compared with an independent
-  model's, apart from its spacing.
+  which shots are on one performer's list, the calibrations shown, and how many moves wait for each
+  check. On generated days with four moves and three performers, every command's answer is compared
+  with an independent model's, apart from its spacing.
 - **Saving the log:** that the file holds what the command did, whole, after a power cut or when two
   operators log at once. The tests cut the power during each kind of change, and run commands at
   the same time, including a week of 1,200 takes through the built program.
