@@ -538,8 +538,7 @@ const saved_log = `
   `
 
 test "a log from an earlier day is read, and can be added to" with scenarios {
-  scenarios.run(main, autostart: false, () => {
-    write_file("retake.json", saved_log)
+  with_log(saved_log, () => {
     expect retake("show walk") == """
       take 1  ok      Tue 12 Jan 2027 09:00  cameras unchecked, Ana unchecked
       take 2  best    Tue 12 Jan 2027 09:30  cameras #1, Māui #2               in doubt, by check 4
@@ -558,5 +557,52 @@ test "a log from an earlier day is read, and can be added to" with scenarios {
 
       """
     expect retake("take walk ok") == "walk take 4: ok, with Ana.\nwalk is finished, with take 4.\n"
+  })
+}
+
+// The cameras passed, failed and passed again, and then Ana shot an acceptable walk.
+const mended_cameras_log = `
+  {
+    "departures": { "Ana": "2099-01-15T04:00:00.000Z", "Tama": "2099-01-12T23:30:00.000Z" },
+    "moves": [
+      { "name": "walk", "cast": ["Ana"], "is_dropped": false, "takes": [
+        { "number": 1, "rating": "ok", "cast": ["Ana"], "position": 3, "at": "2027-01-06T21:00:00.000Z" }
+      ] }
+    ],
+    "checks": [
+      { "equipment": "cameras", "finding": "passed", "at": "2027-01-06T21:00:00.000Z" },
+      { "equipment": "cameras", "finding": "failed", "at": "2027-01-06T21:00:00.000Z" },
+      { "equipment": "cameras", "finding": "passed", "at": "2027-01-06T21:00:00.000Z" }
+    ]
+  }
+  `
+
+// Runs a scene on a log that was saved earlier.
+fn with_log(saved: Str, scene: fn()) {
+  scenarios.run(main, autostart: false, () => {
+    write_file("retake.json", saved)
+    scene()
+  })
+}
+
+test "a take that's logged late is in doubt by a fault that has since been mended" with scenarios {
+  with_log(mended_cameras_log, () => {
+    expect retake("take walk best --after 1") == """
+      walk take 2: best, with Ana.
+      It's in doubt, by check 2: the cameras FAILED.
+      walk is finished, with take 1.
+
+      """
+    expect without_times(retake("show walk"))
+      .contains("take 2  best  TIME  cameras #1, Ana unchecked  in doubt, by check 2\n")
+  })
+}
+
+test "amending a take moves it only if its place is given" with scenarios {
+  with_log(mended_cameras_log, () => {
+    _ = retake("take walk ok --after 1")
+    expect retake("amend walk 2 best").contains("It's in doubt, by check 2")
+    expect retake("amend walk 2 best --after 0")
+      == "walk take 2: best, with Ana.\nwalk is finished, with take 2.\n"
   })
 }
