@@ -16,14 +16,15 @@ type Nth = Int where 0 <= it < 40
 // A cast as it's typed: in any order, and perhaps with repeats.
 type People = List<Person> where 1 <= it.size <= 3
 
-// A take or an amendment with no People doesn't name its cast.
+// A take or an amendment with no People doesn't name its cast, and one with no `after` doesn't say
+// when it was shot.
 type Step =
   | plan(MoveName, People)
   | drop(MoveName)
   | leave(Person, Hour)
   | set_clock(Hour)  // It may go backward.
-  | shoot(MoveName, Rating, People?)
-  | amend(Nth, Rating, People?)
+  | shoot(MoveName, Rating, People?, after: Nth?)
+  | amend(Nth, Rating, People?, after: Nth?)
   | check(Person?, Correction)
   | amend_check(Nth, Correction)
 
@@ -35,6 +36,8 @@ fn names(people: [Person], separator: Str) -> Text {
 
 // The names were added in lower case.
 fn typed(people: People?) -> Text { names(people else return "", " ").upper_ascii() }
+
+fn after_option(after: Int?) -> Text { "--after {after else return ""}" }
 
 fn clock_text(hour: Int) -> Text { "Tue 12 Jan 2027 0{hour}:00" }
 
@@ -99,7 +102,17 @@ type Model {
   dropped: Set<MoveName> = Set(),
   takes: List<ModelTake> = [],
   checks: List<ModelCheck> = [],
-  events: List<Event> = [],
+  events: List<Event> = [],  // in the order in which they happened, whenever they were logged
+}
+
+// Chooses a number for `--after`. It may be one more than there are checks.
+fn Model.place(self, nth: Nth?) -> Int? { (try nth) % (@checks.size + 2) }
+
+// Rewrites the day as if the take at `index` had been logged on time, just after this check.
+fn Model.backdate(edit self, index: Size, check_number: Int) {
+  @events.retain(event => event != :shot(index))
+  check = @events.find_where(event => event is :checked(at) and at + 1 == check_number)
+  @events.insert(if check is some(at) { at + 1 } else { 0 }, :shot(index))
 }
 
 // Goes through the day from its start, once for each piece of equipment, and marks the takes.
@@ -350,26 +363,39 @@ fn Model.follow(edit self, edit stage: Stage, step: Step) {
         == ["{person.name} leaves {clock_text(hour)}."]
     }
     :set_clock(hour) => @clock = hour
-    :shoot(move, rating, people) => {
-      line = "take {move.name.upper_ascii()} {rating.name} {typed(people)}"
+    :shoot(move, rating, people, nth_place) => {
+      after = @place(nth_place)
+      line = "take {move.name.upper_ascii()} {rating.name} {typed(people)} {after_option(after)}"
       if @dropped.has(move) {
         expect @run(edit stage, line) fails Refusal.dropped_move(_)
+        return
+      }
+
+      if after == @checks.size + 1 {
+        expect @run(edit stage, line) fails Refusal.unknown_check(_)
         return
       }
 
       number = @takes_of(move).size + 1
       cast = if people is some(named) { members(named) } else { @casts[move] }
       @events.push(:shot(@takes.size))
+      if after is some(check_number) { @backdate(@takes.size, check_number) }
       @takes.push(ModelTake { move, number, rating, cast, hour: @clock })
       @expect_take(edit stage, line, @takes.size - 1)
     }
-    :amend(nth, rating, people) => {
+    :amend(nth, rating, people, nth_place) => {
       if @takes.is_empty() { return }
-      index = nth % @takes.size
-      edit shot = @takes[index]
-      shot.rating = rating
-      if people is some(named) { shot.cast = members(named) }
-      line = "amend {shot.move.name} {shot.number} {rating.name} {typed(people)}"
+      (index, after) = (nth % @takes.size, @place(nth_place))
+      (move, number) = (@takes[index].move, @takes[index].number)
+      line = "amend {move.name} {number} {rating.name} {after_option(after)} {typed(people)}"
+      if after == @checks.size + 1 {
+        expect @run(edit stage, line) fails Refusal.unknown_check(_)
+        return
+      }
+
+      @takes[index].rating = rating
+      if people is some(named) { @takes[index].cast = members(named) }
+      if after is some(check_number) { @backdate(index, check_number) }
       @expect_take(edit stage, line, index)
     }
     :check(person, result) => {
@@ -457,12 +483,14 @@ fn busy_step(edit rng: random.Rng) -> Step {
   (move, person) = (draw(edit rng, MoveName.all), draw(edit rng, Person.all))
   (rating, result) = (draw(edit rng, Rating.all), draw(edit rng, Correction.all))
   people = List.filled_by(rng.between(1, 3), _ => draw(edit rng, Person.all))
+  after: Nth? = if rng.chance(0.5) { rng.below(40) } else { none }
   match rng.below(20) {
-    0..=6 => :shoot(move, rating, none)
-    7 => :shoot(move, rating, people)
+    0..=4 => :shoot(move, rating, none, none)
+    5 | 6 => :shoot(move, rating, none, after)
+    7 => :shoot(move, rating, people, after)
     8..=10 => :check(none, draw(edit rng, [Correction.pass, :pass, :fail]))
     11..=13 => :check(person, result)
-    14 => :amend(rng.below(40), rating, if rng.chance(0.5) { people } else { none })
+    14 => :amend(rng.below(40), rating, if rng.chance(0.5) { people } else { none }, after)
     15 | 16 => :amend_check(rng.below(40), result)
     17 => if rng.chance(0.3) { :drop(move) } else { :plan(move, people) }
     18 => :leave(person, rng.between(1, 3))
