@@ -20,10 +20,9 @@ SPEC.md leaves these open. Each says what the program does today.
   So a reshoot isn't on the stand-in's own list until `move` gives it to them.
 - **Should a new cast reopen a finished move?** It doesn't, and `move` doesn't say so. After Ana's
   walk is finished, `move walk Tama` leaves Tama nothing to shoot. A walk from each needs two names.
-- **Can something be logged late?** Only as if it had just happened. A take that was shot before a
-  camera fault, but logged after the cameras passed again, counts as sound. A failed check that was
-  logged for the wrong performer can be voided, but logged again it misses the takes that the right
-  one has had a good check after. The cure would be a way to say where each belongs.
+- **Can a check be given to another performer?** A failed check that was logged for the wrong
+  performer can be voided, but logged again it misses the takes that the right one has had a good
+  check after.
 - **Should a failed check print the whole list?** It prints the moves that it reopened, and how many
   are left in all. If it puts no take in doubt, it prints neither. `list` has the rest.
 - **Has a performer left once their time has come?** The list for everyone takes it so, and stops
@@ -46,16 +45,21 @@ SPEC.md leaves these open. Each says what the program does today.
    comes first.
 6. What the command says it logged is saved, whole, even if the power fails or two operators log at
    once.
-7. Takes and checks are logged as they were given, and keep their order. Only `amend` changes a
-   take's rating or cast, and only `amend-check` changes a finding.
+7. Takes and checks are logged as they were given. Only `amend` changes a take's rating or cast, only
+   `amend` with `--after` changes its place, and only `amend-check` changes a finding. No correction
+   renumbers or loses a take or a check, or changes any but the one that was named.
 8. No name is blank or has control characters. No two moves share a name, and no two performers do.
    Every cast and every marker check names known performers. A log that breaks this is refused, and
    never repaired by guessing.
 9. A performer's own list names their markers while a fault in them could still reopen any move,
    even one that they only stood in for, and even after their departure time.
+10. A take that's logged late, or moved, has the doubt and calibration that it would have had if it
+    had been logged on time.
 
 ## Other rules
-- Which takes a check covers goes by the order of logging, and never by the computer's clock.
+- Which takes a check covers goes by their places among the checks, and never by the computer's clock.
+- `--after` refuses any number but 0 or a check's, even a negative one or a fraction, with exit code
+  1. Anything that isn't a number is a wrong command line.
 - Names match whatever their case and surrounding spaces, and keep their first spelling. Macrons
   count, so Maui isn't Māui.
 - A departure in the hour that the clocks repeat means the first. One in the hour they skip is refused.
@@ -66,4 +70,4 @@ SPEC.md leaves these open. Each says what the program does today.
 - The checks still worth making go by each finished move's pick, even if it has a safe take to fall
   back on. A performer's list counts the moves that are planned for them, or whose pick they're in.
 - A take can't be deleted. One that was logged by mistake is amended to `reject`, and keeps its number.
-- A dropped move can't have new takes.
+- A dropped move can't have new takes, even late ones.

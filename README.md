@@ -35,7 +35,27 @@ The last command prints:
 Once the cameras are recalibrated, log `retake cameras pass` and carry on. Before anyone goes home,
 `retake list Tama` says what is left for them, and which checks are still worth making.
 
-Log takes and checks in the order in which they happen, since doubt goes by that order.
+## Logging late
+
+Doubt and calibrations go by each take's place among the checks, so log things in the order in which
+they happen. If you missed a take, look up the last check before it with `retake checks`:
+
+    retake take walk best --after 1           # shot after check 1, and before check 2
+    retake amend walk 3 best --after 0        # no, it was shot before the first check
+
+A void check counts as a place too. A late take gets its move's next number, and shows the time when
+it was logged. Name its cast if the move has been recast since.
+
+Checks can't be moved or inserted, so one that's logged late goes at the end. Move each take that
+was really shot after it, giving its rating again. Say that Ana's slipped markers were refitted
+between walk's takes 1 and 2, and you only log that after take 2:
+
+    retake refit Ana slipped                  # check 1, which puts both takes in doubt
+    retake amend walk 2 best --after 1        # take 2 is sound again
+
+If you've already logged checks that really came after the late one, void those first. Log the late
+one, and then those again, in their true order. Then move every take that was shot after the late
+one, by the new check numbers.
 
 ## Commands
 
@@ -44,15 +64,15 @@ Log takes and checks in the order in which they happen, since doubt goes by that
 | `performer NAME DATE TIME` | Adds a performer, or changes when they leave. |
 | `move NAME PERFORMER...` | Adds a move, changes its cast, or brings back a dropped one. |
 | `drop MOVE` | Takes a move off the list. |
-| `take MOVE RATING [PERFORMER...]` | Logs a take as `best`, `ok` or `reject`, and numbers it. Name the cast if it isn't the planned one. |
+| `take MOVE RATING [PERFORMER...] [--after N]` | Logs a take as `best`, `ok` or `reject`, and numbers it. Name the cast if it isn't the planned one. It comes after every check, or just after check N. |
 | `cameras RESULT` | Logs a camera check as `pass` or `fail`. |
 | `markers PERFORMER RESULT` | Logs a check of one performer's markers as `pass` or `fail`. |
 | `refit PERFORMER REASON` | Logs a marker refit as `routine` or `slipped`. Both count as a good check from then on, and `slipped` also as a failed one for the takes before it. |
-| `amend MOVE NUMBER RATING [PERFORMER...]` | Corrects a take's rating or cast. |
+| `amend MOVE NUMBER RATING [PERFORMER...] [--after N]` | Corrects a take's rating, and its cast or its place if you give one. |
 | `amend-check NUMBER RESULT` | Corrects a check to `pass`, `fail`, `routine`, `slipped` or `void`. |
 | `list [PERFORMER]` | Prints the remaining shots, grouped by cast, earliest departure first. |
 | `show MOVE` | Prints a move's takes, with their calibrations and any doubt. |
-| `picks` | Prints the take to use for each finished move: the best rated that is free of doubt, and the latest of equals. |
+| `picks` | Prints the take to use for each finished move: the best rated that is free of doubt, and the highest numbered of equals. |
 | `checks` | Prints every check and refit, with its number. |
 
 It exits with 1 if it refuses a command, 2 for a wrong command line, 3 if the log can't be read or
@@ -87,7 +107,7 @@ What is worked out from the log:
   another check never lifts doubt.
 - A take's calibration is the last good check or refit of that equipment before it.
 - A move has a take to use exactly when it has an approved take that is free of doubt. The one
-  picked is the best rated of those, and the latest of equals.
+  picked is the best rated of those, and the highest numbered of equals.
 - The remaining shots are exactly the unfinished moves that haven't been dropped, each once, under
   its cast. No other cast is listed, and they are in order of their earliest departures.
 - The checks still worth making include the cameras, and the markers of everyone who is still here,

@@ -1,7 +1,7 @@
 // Checks of the cameras and the markers, and the doubt that a failed one casts on takes.
 //
 // Checks are kept in the order in which they were logged. A take's place among them is its
-// `position`, which is the number of checks that were logged before it.
+// `position`, which is the number of checks that came before it was shot.
 import ./names { Cast }
 
 // What a check looks at: all of the cameras, or one performer's markers.

@@ -6,7 +6,7 @@ import ./effects { is_allowed, is_effect }
 import ./moves { Rating }
 import ./names { Name }
 import ./report
-import ./stage { Refusal, Stage, amends_no_take, keeps_moves }
+import ./stage { Refusal, Stage, amends_no_take, keeps_moves, keeps_places }
 import ./stage_time
 
 pub type Command =
@@ -15,14 +15,14 @@ pub type Command =
   | move(name: Name, performers: List<Text>)  // add a move to shoot, or change its cast
   | drop(move: Text)                          // take a move off the list, until it's added again
   // log a take as best, ok or reject, with its cast if that isn't the planned one
-  | log_take(move: Text, rating: Rating, performers: List<Text>)
+  | log_take(move: Text, rating: Rating, performers: List<Text>, Place)
   | cameras(result: Outcome)  // log a camera check as pass or fail
   // log a check of a performer's markers as pass or fail
   | markers(performer: Text, result: Outcome)
   // log a marker refit as routine, or as slipped if the old markers were out of place
   | refit(performer: Text, reason: RefitReason)
-  // correct a take's rating, and its cast if you name one
-  | amend(move: Text, number: Size, rating: Rating, performers: List<Text>)
+  // correct a take's rating, and its cast or its place if you give one
+  | amend(move: Text, number: Size, rating: Rating, performers: List<Text>, Place)
   // correct a check to pass, fail, routine or slipped, or to void if it never happened
   | amend_check(number: Size, result: Correction)
   | list(performer: Text?)  // print the shots that remain, for everyone or for one performer
@@ -31,6 +31,15 @@ pub type Command =
   | checks                  // print every check and refit
 
 pub Command is cli.Cli { log_take as "take" }
+
+pub data Place {
+  after: Number?,  // the take was shot after check N and before the next (0 is before the first)
+}
+
+pub Place is cli.Cli { after as "--after N" }
+
+// It's kept as it was typed, so that one that no Int can hold is refused by name like any other.
+type Number = Text where it.to_float() is not none, "has to be a number"
 
 pub table Outcome | finding: Finding {
   pass            | :passed
@@ -54,7 +63,7 @@ pub table Correction | finding: Finding {
 pub fn Command.changes_stage(self) -> Bool {
   match self {
     :performer(_, _, _) | :move(_, _) | :drop(_) => true
-    :log_take(_, _, _) | :amend(_, _, _, _) => true
+    :log_take(_, _, _, _) | :amend(_, _, _, _, _) => true
     :cameras(_) | :markers(_, _) | :refit(_, _) | :amend_check(_, _) => true
     :list(_) | :show(_) | :picks | :checks => false
   }
@@ -66,9 +75,14 @@ pub fn apply(edit stage: Stage, command: Command, now: Moment) -> Text {
   claim succeeds == is_allowed(command, old stage)
   claim if succeeds { is_effect(command, old stage, stage, now) }
 
-  // What has been logged stays in its place, and only the commands that amend it can change it.
+  // Nothing that has been logged is lost or renumbered, and only the commands that amend it can
+  // change it.
   claim keeps_moves(old stage.moves, stage.moves) and keeps_checks(old stage.checks, stage.checks)
-  claim if command is not :amend(_, _, _, _) { amends_no_take(old stage.moves, stage.moves) }
+  claim if command is not :amend(_, _, _, _, _) { amends_no_take(old stage.moves, stage.moves) }
+  claim if command is not :amend(_, _, _, _, Place { after: some(_) }) {
+    keeps_places(old stage.moves, stage.moves)
+  }
+
   claim if command is not :amend_check(_, _) { keeps_findings(old stage.checks, stage.checks) }
 
   claim stage.has_distinct_names()
@@ -89,9 +103,9 @@ pub fn apply(edit stage: Stage, command: Command, now: Moment) -> Text {
       stage.drop_move(index)
       report.standing(stage, index)
     }
-    :log_take(move, rating, performers) => {
+    :log_take(move, rating, performers, place) => {
       index = stage.move_index(move)
-      number = stage.log_take(index, rating, performers, now)
+      number = stage.log_take(index, rating, performers, place.after, now)
       report.logged_take(stage, index, number)
     }
     :cameras(outcome) => log_check(edit stage, :cameras, outcome.finding, now)
@@ -99,9 +113,9 @@ pub fn apply(edit stage: Stage, command: Command, now: Moment) -> Text {
       log_check(edit stage, :markers(stage.performer(name)), outcome.finding, now)
     :refit(name, reason) =>
       log_check(edit stage, :markers(stage.performer(name)), reason.finding, now)
-    :amend(move, number, rating, performers) => {
+    :amend(move, number, rating, performers, place) => {
       index = stage.move_index(move)
-      stage.amend_take(index, number, rating, performers)
+      stage.amend_take(index, number, rating, performers, place.after)
       report.logged_take(stage, index, number)
     }
     :amend_check(number, correction) => {

@@ -2,8 +2,8 @@
 // it. None of this is run. `commands.apply` is proved to meet it.
 import unicode
 import ./checks { Check, Equipment, Finding }
-import ./commands { Command, Correction, Outcome, RefitReason }
-import ./moves { Rating }
+import ./commands { Command, Correction, Outcome, Place, RefitReason }
+import ./moves { Rating, Take }
 import ./names { is_named_by, is_same_name }
 import ./stage { Stage }
 import ./stage_time
@@ -14,10 +14,12 @@ pub spec fn is_allowed(command: Command, stage: Stage) -> Bool {
     :performer(_, date, time_of_day) => stage_time.to_moment(date, time_of_day) is not none
     :move(_, performers) => not performers.is_empty() and stage.has_performers(performers)
     :drop(name) | :show(name) => any move in stage.moves { is_same_name(move.name, name) }
-    :log_take(name, _, performers) => stage.has_performers(performers)
+    :log_take(name, _, performers, place) => stage.has_performers(performers)
+      and stage.has_place(place.after)
       and any move in stage.moves { is_same_name(move.name, name) and not move.is_dropped }
     :markers(name, _) | :refit(name, _) | :list(some(name)) => stage.has_performer(name)
-    :amend(name, number, _, performers) => stage.has_performers(performers)
+    :amend(name, number, _, performers, place) => stage.has_performers(performers)
+      and stage.has_place(place.after)
       and any move in stage.moves {
         is_same_name(move.name, name) and 1 <= number <= move.takes.size
       }
@@ -38,8 +40,9 @@ pub spec fn is_effect(command: Command, before: Stage, after: Stage, now: Moment
     :drop(name) => any index, was in before.moves {
       is_same_name(was.name, name) and drops_move(before, after, index)
     }
-    :log_take(name, rating, performers) => any index, was in before.moves {
-      is_same_name(was.name, name) and adds_take(before, after, index, rating, performers, now)
+    :log_take(name, rating, performers, place) => any index, was in before.moves {
+      is_same_name(was.name, name)
+        and adds_take(before, after, index, rating, performers, place, now)
     }
     :cameras(outcome) => adds_check(before, after, now)
       and after.checks.last() is some(check)
@@ -47,8 +50,9 @@ pub spec fn is_effect(command: Command, before: Stage, after: Stage, now: Moment
       and check.finding == found_by_check(outcome)
     :markers(name, outcome) => adds_marker_check(before, after, name, found_by_check(outcome), now)
     :refit(name, reason) => adds_marker_check(before, after, name, found_by_refit(reason), now)
-    :amend(name, number, rating, performers) => any index, was in before.moves {
-      is_same_name(was.name, name) and amends_take(before, after, index, number, rating, performers)
+    :amend(name, number, rating, performers, place) => any index, was in before.moves {
+      is_same_name(was.name, name)
+        and amends_take(before, after, index, number, rating, performers, place)
     }
     :amend_check(number, correction) =>
       amends_check(before, after, number, corrected_to(correction))
@@ -119,12 +123,22 @@ spec fn changes_only_move(before: Stage, after: Stage, index: Int) -> Bool {
     }
 }
 
+// The take comes just after the check that was named, or if none was, at the usual position.
+spec fn is_placed(recorded: Take, place: Place, usual: Int) -> Bool {
+  if place.after is some(typed) {
+    typed.to_int() == recorded.position
+  } else {
+    recorded.position == usual
+  }
+}
+
 spec fn adds_take(
   before: Stage,
   after: Stage,
   index: Int,
   rating: Rating,
   performers: [Text],
+  place: Place,
   now: Moment,
 ) -> Bool {
   changes_only_move(before, after, index)
@@ -135,7 +149,7 @@ spec fn adds_take(
     and move.takes.last() is some(logged)
     and move.takes == was.takes + [logged]
     and logged.rating == rating
-    and logged.position == before.checks.size
+    and is_placed(logged, place, before.checks.size)
     and logged.at == now
     and if performers.is_empty() {
       logged.cast == was.cast
@@ -173,6 +187,7 @@ spec fn amends_take(
   number: Int,
   rating: Rating,
   performers: [Text],
+  place: Place,
 ) -> Bool {
   changes_only_move(before, after, index)
     and before.moves.get(index) is some(was)
@@ -183,6 +198,7 @@ spec fn amends_take(
     and move.takes.get(number - 1) is some(amended)
     and move.takes == was.takes.with_item_at(number - 1, amended)
     and amended.rating == rating
+    and is_placed(amended, place, logged.position)
     and if performers.is_empty() {
       amended.cast == logged.cast
     } else {

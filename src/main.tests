@@ -317,6 +317,7 @@ test "whatever fails, each other change is saved whole or not at all" with scena
     "markers Tama fail",
     "refit Tama slipped",
     "amend haka 1 reject",
+    "amend haka 1 ok --after 1",
     "amend-check 1 fail",
   )
   with_stage(() => {
@@ -604,5 +605,54 @@ test "amending a take moves it only if its place is given" with scenarios {
     expect retake("amend walk 2 best").contains("It's in doubt, by check 2")
     expect retake("amend walk 2 best --after 0")
       == "walk take 2: best, with Ana.\nwalk is finished, with take 2.\n"
+  })
+}
+
+test "a take's place is 0 or the number of a check, even a void one" with scenarios {
+  with_log(mended_cameras_log, () => {
+    for number in ["4", "-1", "1.5", "99999999999999999999"] {
+      expect_error("take walk best --after {number}", 1, "there's no check {number}")
+      expect_error("amend walk 1 best Tama --after {number}", 1, "there's no check {number}")
+    }
+
+    expect run_command("take walk best --after two").exit_code == 2
+    for arguments in [
+      "amend-check 1 void",
+      "take walk best --after 1",
+      "take walk best --after 3",
+    ] {
+      _ = retake(arguments)
+    }
+
+    expect without_times(retake("show walk")).ends_with("""
+      take 2  best  TIME  cameras unchecked, Ana unchecked  in doubt, by check 2
+      take 3  best  TIME  cameras #3, Ana unchecked
+      walk is finished, with take 3.
+
+      """)
+  })
+}
+
+// These two follow README.md's advice.
+test "takes can be put right around a check that was logged late" with scenarios {
+  with_stage(() => {
+    for arguments in ["take walk ok", "take walk best", "refit Ana slipped"] {
+      _ = retake(arguments)
+    }
+
+    expect retake("amend walk 2 best --after 1").ends_with("walk is finished, with take 2.\n")
+  })
+}
+
+test "checks that were logged out of order can be voided and logged again" with scenarios {
+  with_stage(() => {
+    // The cameras really failed after walk, and passed before haka.
+    for arguments in ["take walk ok", "cameras pass", "take haka ok"] { _ = retake(arguments) }
+    for arguments in ["amend-check 1 void", "cameras fail", "cameras pass"] {
+      _ = retake(arguments)
+    }
+
+    expect retake("amend haka 1 ok --after 3").ends_with("haka is finished, with take 1.\n")
+    expect retake("list Ana").contains("walk  next take 2  RESHOOT: doubt on take 1")
   })
 }

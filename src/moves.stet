@@ -10,8 +10,8 @@ pub table Rating | is_approved: Bool | rank: Int {
   reject         | false             | 0
 }
 
-// `position` is the number of checks that were logged before this take, which ties it to the
-// calibration that it was shot under.
+// `position` is the number of checks that came before this take was shot, which ties it to the
+// calibration that it was shot under. `at` is when it was logged, which may be much later.
 pub data Take { number: Size, rating: Rating, cast: Cast, position: Size, at: Moment }
 
 pub type Move {
@@ -22,18 +22,22 @@ pub type Move {
 }
   claim every index, recorded in @takes { recorded.number == index + 1 }
 
-  // No take is removed or moved, so its number can't be given out again.
+  // No take is removed or renumbered, so its number can't be given out again.
   claim every method { keeps_takes(old @takes, @takes) }
   claim every method except [amend_take] { keeps_ratings_and_casts(old @takes, @takes) }
+  claim every method except [amend_take] { keeps_positions(old @takes, @takes) }
 
 pub Move is Json
 
 pub spec fn keeps_takes(before: [Take], after: [Take]) -> Bool {
   before.size <= after.size and every index in 0..before.size {
-    after[index].number == before[index].number
-      and after[index].position == before[index].position
-      and after[index].at == before[index].at
+    after[index].number == before[index].number and after[index].at == before[index].at
   }
+}
+
+pub spec fn keeps_positions(before: [Take], after: [Take]) -> Bool {
+  before.size <= after.size
+    and every index in 0..before.size { after[index].position == before[index].position }
 }
 
 pub spec fn keeps_ratings_and_casts(before: [Take], after: [Take]) -> Bool {
@@ -54,12 +58,13 @@ pub fn Move.add_take(edit self, rating: Rating, cast: Cast, position: Size, at: 
   number
 }
 
-// Corrects a take's rating and cast. It keeps its number and its calibration.
-pub fn Move.amend_take(edit self, number: Size, rating: Rating, cast: Cast) {
+// Corrects a take. It keeps its number, and the time when it was logged.
+pub fn Move.amend_take(edit self, number: Size, rating: Rating, cast: Cast, position: Size) {
   require 1 <= number <= @takes.size
 
   @takes[number - 1].rating = rating
   @takes[number - 1].cast = cast
+  @takes[number - 1].position = position
 }
 
 // Every take of this move has its place among these checks.
@@ -90,7 +95,7 @@ pub fn Move.pick(self, checks: [Check]) -> Size? {
     1 <= number <= @takes.size and is_usable(@takes[number - 1], checks)
   }
 
-  // It's the best rated of the usable takes, and the latest of those.
+  // It's the best rated of the usable takes, and the highest numbered of those.
   claim if result is some(number) {
     every other in @takes {
       if is_usable(other, checks) {

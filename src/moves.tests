@@ -15,9 +15,10 @@ test "takes are numbered from 1, rejected or not" {
   expect walk([(:reject, 0), (:ok, 0), (:reject, 0)]).takes.map(each => each.number) == [1, 2, 3]
 }
 
-test "the best rated take is picked, and the latest of equals" {
+test "the best rated take is picked, and the highest numbered of equals" {
   expect walk([(:best, 0), (:best, 0), (:ok, 0), (:reject, 0)]).pick([]) == 2
   expect walk([(:ok, 0), (:ok, 0)]).pick([]) == 2
+  expect walk([(:ok, 1), (:ok, 0)]).pick([check(:cameras, :passed)]) == 2
 }
 
 test "a move with no approved take isn't finished" {

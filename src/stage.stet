@@ -3,7 +3,7 @@
 import json { Json }
 import unicode
 import ./checks { Check, Equipment, Finding, keeps_checks, keeps_findings }
-import ./moves { Move, Rating, keeps_ratings_and_casts, keeps_takes }
+import ./moves { Move, Rating, keeps_positions, keeps_ratings_and_casts, keeps_takes }
 import ./names {
   Cast, Name, are_distinct, cast_of, find_repeat, is_name, is_named_by, is_same_name,
 }
@@ -34,6 +34,7 @@ pub type Stage {
   // Nothing removes a move or a take, so no take number is ever free again.
   claim every method { keeps_moves(old @moves, @moves) }
   claim every method except [amend_take] { amends_no_take(old @moves, @moves) }
+  claim every method except [amend_take] { keeps_places(old @moves, @moves) }
 
   // A take's calibration and doubt depend on its place among the checks.
   claim every method { keeps_checks(old @checks, @checks) }
@@ -59,6 +60,11 @@ pub spec fn amends_no_take(before: [Move], after: [Move]) -> Bool {
   }
 }
 
+pub spec fn keeps_places(before: [Move], after: [Move]) -> Bool {
+  before.size <= after.size
+    and every index in 0..before.size { keeps_positions(before[index].takes, after[index].takes) }
+}
+
 pub spec fn Stage.has_distinct_names(self) -> Bool {
   are_distinct(@moves.map(move => move.name)) and are_distinct(@departures.keys())
 }
@@ -71,13 +77,18 @@ pub spec fn Stage.has_performers(self, typed: [Text]) -> Bool {
   every name in typed { @has_performer(name) }
 }
 
+// If a take's place is given, it's 0 or the number of a check, which may be a void one.
+pub spec fn Stage.has_place(self, after: Text?) -> Bool {
+  after is not some(typed) or (typed.to_int() is some(number) and 0 <= number <= @checks.size)
+}
+
 // Why the stage won't do what it was asked.
 pub type Refusal =
   | unknown_performer(Text)
   | unknown_move(Text)
   | dropped_move(Text)
   | unknown_take(move: Text, number: Int)
-  | unknown_check(Int)
+  | unknown_check(Text)
   | refit_of_cameras
   | no_cast
   | no_such_time
@@ -131,6 +142,13 @@ fn Stage.cast(self, typed: [Text]) -> Cast {
   cast_of(typed.map(name => @performer(name))) else fail Refusal.no_cast
 }
 
+// Returns the position of a take that was shot after the check with this number, and before the
+// next.
+fn Stage.position_after(self, typed: Str) -> Size {
+  if typed.to_int() is some(number) and 0 <= number <= @checks.size { return number }
+  fail Refusal.unknown_check(typed)
+}
+
 fn Stage.find_move(self, typed: Str) -> Size? {
   key = unicode.name_key(typed)
   @moves.find_where(move => unicode.name_key(move.name) == key)
@@ -176,16 +194,19 @@ pub fn Stage.drop_move(edit self, index: Size) {
   @moves[index].is_dropped = true
 }
 
-// Logs a take, and returns its number. With no performers, it has the move's planned cast.
+// Logs a take, and returns its number. With no performers, it has the move's planned cast. With no
+// `after`, it comes after every check.
 pub fn Stage.log_take(
   edit self,
   index: Size,
   rating: Rating,
   performers: [Text],
+  after: Text?,
   now: Moment,
 ) -> Size {
   require index < @moves.size
-  claim succeeds == (not (old @moves[index].is_dropped) and @has_performers(performers))
+  claim succeeds
+    == (not (old @moves[index].is_dropped) and @has_performers(performers) and @has_place(after))
   claim if succeeds {
     every earlier in old @moves[index].takes { earlier.number < result }
   }
@@ -194,23 +215,40 @@ pub fn Stage.log_take(
     @moves[index].takes.last() is some(logged)
       and logged.number == result
       and logged.rating == rating
-      and logged.position == @checks.size
+      and if after is some(typed) {
+        typed.to_int() == logged.position
+      } else {
+        logged.position == @checks.size
+      }
   }
 
   if @moves[index].is_dropped { fail Refusal.dropped_move(@moves[index].name) }
   cast = if performers.is_empty() { @moves[index].cast } else { @cast(performers) }
-  @moves[index].add_take(rating, cast, @checks.size, now)
+  position = if after is some(typed) { @position_after(typed) } else { @checks.size }
+  @moves[index].add_take(rating, cast, position, now)
 }
 
-// Corrects a take. With no performers, it keeps its cast.
-pub fn Stage.amend_take(edit self, index: Size, number: Int, rating: Rating, performers: [Text]) {
+// Corrects a take. With no performers, it keeps its cast. With no `after`, it keeps its place.
+pub fn Stage.amend_take(
+  edit self,
+  index: Size,
+  number: Int,
+  rating: Rating,
+  performers: [Text],
+  after: Text?,
+) {
   require index < @moves.size
-  claim succeeds == (1 <= number <= @moves[index].takes.size and @has_performers(performers))
+  claim succeeds
+    == (1 <= number <= @moves[index].takes.size
+      and @has_performers(performers)
+      and @has_place(after))
 
   move = @moves[index]
   if not (1 <= number <= move.takes.size) { fail Refusal.unknown_take(move.name, number) }
-  cast = if performers.is_empty() { move.takes[number - 1].cast } else { @cast(performers) }
-  @moves[index].amend_take(number, rating, cast)
+  recorded = move.takes[number - 1]
+  cast = if performers.is_empty() { recorded.cast } else { @cast(performers) }
+  position = if after is some(typed) { @position_after(typed) } else { recorded.position }
+  @moves[index].amend_take(number, rating, cast, position)
 }
 
 pub spec fn Stage.can_log(self, equipment: Equipment, finding: Finding) -> Bool {
@@ -231,7 +269,7 @@ pub fn Stage.log_check(edit self, equipment: Equipment, finding: Finding, now: M
 
 // Corrects what a check found. It keeps its place among the takes, which logging it again wouldn't.
 pub fn Stage.amend_check(edit self, number: Int, finding: Finding) {
-  if not (1 <= number <= @checks.size) { fail Refusal.unknown_check(number) }
+  if not (1 <= number <= @checks.size) { fail Refusal.unknown_check("{number}") }
   if @checks[number - 1].equipment is :cameras and finding is :routine_refit | :slipped_refit {
     fail Refusal.refit_of_cameras
   }
