@@ -656,3 +656,46 @@ test "checks that were logged out of order can be voided and logged again" with 
     expect retake("list Ana").contains("walk  next take 2  RESHOOT: doubt on take 1")
   })
 }
+
+// Ana shot walk and Tama shot run. Then Ana's markers failed, which was logged as Tama's.
+const wrong_performer_log = `
+  {
+    "departures": { "Ana": "2099-01-15T04:00:00.000Z", "Tama": "2099-01-12T23:30:00.000Z" },
+    "moves": [
+      { "name": "walk", "cast": ["Ana"], "is_dropped": false, "takes": [
+        { "number": 1, "rating": "best", "cast": ["Ana"], "position": 0, "at": "2027-01-06T21:00:00.000Z" }
+      ] },
+      { "name": "run", "cast": ["Tama"], "is_dropped": false, "takes": [
+        { "number": 1, "rating": "best", "cast": ["Tama"], "position": 0, "at": "2027-01-06T21:00:00.000Z" }
+      ] }
+    ],
+    "checks": [
+      { "equipment": { "markers": "Tama" }, "finding": "failed", "at": "2027-01-06T21:00:00.000Z" },
+      { "equipment": { "markers": "Ana" }, "finding": "passed", "at": "2027-01-06T21:00:00.000Z" },
+      { "equipment": "cameras", "finding": "passed", "at": "2027-01-06T21:00:00.000Z" }
+    ]
+  }
+  `
+
+test "a check that's given to the right performer reaches their takes, and clears the other's"
+    with scenarios {
+  with_log(wrong_performer_log, () => {
+    expect retake("amend-check 1 fail ana") == """
+      Check 1: Ana's markers FAILED.
+        walk  doubt on take 1  RESHOOT
+        run   take 1 cleared   now uses take 1
+
+      Ana (leaves Thu 15 Jan 2099 17:00)
+        walk  next take 2  RESHOOT: doubt on take 1
+
+      1 move left to shoot in all.
+
+      """
+    expect retake("checks") == """
+      #1  Thu 7 Jan 2027 10:00  Ana's markers FAILED
+      #2  Thu 7 Jan 2027 10:00  Ana's markers passed
+      #3  Thu 7 Jan 2027 10:00  the cameras passed
+
+      """
+  })
+}
