@@ -26,7 +26,7 @@ type Step =
   | shoot(MoveName, Rating, People?, after: Nth?)
   | amend(Nth, Rating, People?, after: Nth?)
   | check(Person?, Correction)
-  | amend_check(Nth, Correction)
+  | amend_check(Nth, Correction, given_to: Person?)
 
 fn members(people: [Person]) -> List<Person> { Person.all.filter(person => people.has(person)) }
 
@@ -405,9 +405,9 @@ fn Model.follow(edit self, edit stage: Stage, step: Step) {
       @mark_takes()
       expect @run(edit stage, line) == @check_answer(before, @checks.size - 1)
     }
-    :amend_check(nth, result) => {
+    :amend_check(nth, result, given_to) => {
       index = nth % (@checks.size + 1)
-      line = "amend-check {index + 1} {result.name}"
+      line = "amend-check {index + 1} {result.name} {typed(given_to.map(who => [who]))}"
       if index == @checks.size {
         expect @run(edit stage, line) fails Refusal.unknown_check(_)
         return
@@ -418,7 +418,13 @@ fn Model.follow(edit self, edit stage: Stage, step: Step) {
         return
       }
 
+      if @checks[index].person is none and given_to is not none {
+        expect @run(edit stage, line) fails Refusal(_)
+        return
+      }
+
       @checks[index].result = result
+      if given_to is not none { @checks[index].person = given_to }
       @mark_takes()
       expect @run(edit stage, line) == @check_answer(before, index)
     }
@@ -491,7 +497,7 @@ fn busy_step(edit rng: random.Rng) -> Step {
     8..=10 => :check(none, draw(edit rng, [Correction.pass, :pass, :fail]))
     11..=13 => :check(person, result)
     14 => :amend(rng.below(40), rating, if rng.chance(0.5) { people } else { none }, after)
-    15 | 16 => :amend_check(rng.below(40), result)
+    15 | 16 => :amend_check(rng.below(40), result, if rng.chance(0.5) { person } else { none })
     17 => if rng.chance(0.3) { :drop(move) } else { :plan(move, people) }
     18 => :leave(person, rng.between(1, 3))
     else => :set_clock(rng.between(1, 3))
