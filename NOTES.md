@@ -20,9 +20,6 @@ SPEC.md leaves these open. Each says what the program does today.
   So a reshoot isn't on the stand-in's own list until `move` gives it to them.
 - **Should a new cast reopen a finished move?** It doesn't, and `move` doesn't say so. After Ana's
   walk is finished, `move walk Tama` leaves Tama nothing to shoot. A walk from each needs two names.
-- **Can a check be given to another performer?** A failed check that was logged for the wrong
-  performer can be voided, but logged again it misses the takes that the right one has had a good
-  check after.
 - **Should a failed check print the whole list?** It prints the moves that it reopened, and how many
   are left in all. If it puts no take in doubt, it prints neither. `list` has the rest.
 - **Has a performer left once their time has come?** The list for everyone takes it so, and stops
@@ -46,15 +43,17 @@ SPEC.md leaves these open. Each says what the program does today.
 6. What the command says it logged is saved, whole, even if the power fails or two operators log at
    once.
 7. Takes and checks are logged as they were given. Only `amend` changes a take's rating or cast, only
-   `amend` with `--after` changes its place, and only `amend-check` changes a finding. No correction
-   renumbers or loses a take or a check, or changes any but the one that was named.
+   `amend` with `--after` changes its place, and only `amend-check` changes a finding or whose
+   markers were checked. No correction renumbers or loses a take or a check, or changes any but the
+   one that was named.
 8. No name is blank or has control characters. No two moves share a name, and no two performers do.
    Every cast and every marker check names known performers. A log that breaks this is refused, and
    never repaired by guessing.
 9. A performer's own list names their markers while a fault in them could still reopen any move,
    even one that they only stood in for, and even after their departure time.
 10. A take that's logged late, or moved, has the doubt and calibration that it would have had if it
-    had been logged on time.
+    had been logged on time. A check that's given to another performer acts as if it had always been
+    theirs.
 
 ## Other rules
 - Which takes a check covers goes by their places among the checks, and never by the computer's clock.

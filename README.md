@@ -57,6 +57,15 @@ If you've already logged checks that really came after the late one, void those 
 one, and then those again, in their true order. Then move every take that was shot after the late
 one, by the new check numbers.
 
+## Naming the wrong person
+
+If you logged a marker check or a refit for the wrong performer, give it to the right one:
+
+    retake amend-check 4 fail Ana             # check 4 was of Ana's markers, and they failed
+
+It keeps its number, place and time, and acts as if it had always been hers. The answer says which
+takes that put in doubt, and which it cleared.
+
 ## Commands
 
 | Command | What it does |
@@ -69,7 +78,7 @@ one, by the new check numbers.
 | `markers PERFORMER RESULT` | Logs a check of one performer's markers as `pass` or `fail`. |
 | `refit PERFORMER REASON` | Logs a marker refit as `routine` or `slipped`. Both count as a good check from then on, and `slipped` also as a failed one for the takes before it. |
 | `amend MOVE NUMBER RATING [PERFORMER...] [--after N]` | Corrects a take's rating, and its cast or its place if you give one. |
-| `amend-check NUMBER RESULT` | Corrects a check to `pass`, `fail`, `routine`, `slipped` or `void`. |
+| `amend-check NUMBER RESULT [PERFORMER]` | Corrects a check to `pass`, `fail`, `routine`, `slipped` or `void`. Name a performer to give them a marker check or a refit. |
 | `list [PERFORMER]` | Prints the remaining shots, grouped by cast, earliest departure first. |
 | `show MOVE` | Prints a move's takes, with their calibrations and any doubt. |
 | `picks` | Prints the take to use for each finished move: the best rated that is free of doubt, and the highest numbered of equals. |

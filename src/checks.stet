@@ -22,11 +22,18 @@ fn Check.is_of(self, equipment: Equipment) -> Bool {
   @equipment == equipment and @finding is not :void
 }
 
-// Every check is still in its place, though what it found may have been corrected.
+// Every check is still in its place, though what it found, or whose markers it was of, may have
+// been corrected.
 pub spec fn keeps_checks(before: [Check], after: [Check]) -> Bool {
   before.size <= after.size and every index in 0..before.size {
-    after[index].equipment == before[index].equipment and after[index].at == before[index].at
+    (after[index].equipment is :cameras) == (before[index].equipment is :cameras)
+      and after[index].at == before[index].at
   }
+}
+
+pub spec fn keeps_equipment(before: [Check], after: [Check]) -> Bool {
+  before.size <= after.size
+    and every index in 0..before.size { after[index].equipment == before[index].equipment }
 }
 
 pub spec fn keeps_findings(before: [Check], after: [Check]) -> Bool {

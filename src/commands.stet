@@ -1,7 +1,7 @@
 // The commands: what each does to the stage, and what it answers.
 import cli
 import time
-import ./checks { Equipment, Finding, keeps_checks, keeps_findings }
+import ./checks { Equipment, Finding, keeps_checks, keeps_equipment, keeps_findings }
 import ./effects { is_allowed, is_effect }
 import ./moves { Rating }
 import ./names { Name }
@@ -23,8 +23,8 @@ pub type Command =
   | refit(performer: Text, reason: RefitReason)
   // correct a take's rating, and its cast or its place if you give one
   | amend(move: Text, number: Size, rating: Rating, performers: List<Text>, Place)
-  // correct a check to pass, fail, routine or slipped, or to void if it never happened
-  | amend_check(number: Size, result: Correction)
+  // correct a check to pass, fail, routine, slipped or void, and whose it was if you name someone
+  | amend_check(number: Size, result: Correction, performer: Text?)
   | list(performer: Text?)  // print the shots that remain, for everyone or for one performer
   | show(move: Text)        // print a move's takes, with their calibrations and any doubt
   | picks                   // print the take to use for each finished move
@@ -64,7 +64,7 @@ pub fn Command.changes_stage(self) -> Bool {
   match self {
     :performer(_, _, _) | :move(_, _) | :drop(_) => true
     :log_take(_, _, _, _) | :amend(_, _, _, _, _) => true
-    :cameras(_) | :markers(_, _) | :refit(_, _) | :amend_check(_, _) => true
+    :cameras(_) | :markers(_, _) | :refit(_, _) | :amend_check(_, _, _) => true
     :list(_) | :show(_) | :picks | :checks => false
   }
 }
@@ -83,7 +83,10 @@ pub fn apply(edit stage: Stage, command: Command, now: Moment) -> Text {
     keeps_places(old stage.moves, stage.moves)
   }
 
-  claim if command is not :amend_check(_, _) { keeps_findings(old stage.checks, stage.checks) }
+  claim if command is not :amend_check(_, _, _) { keeps_findings(old stage.checks, stage.checks) }
+  claim if command is not :amend_check(_, _, some(_)) {
+    keeps_equipment(old stage.checks, stage.checks)
+  }
 
   claim stage.has_distinct_names()
   claim if fails or not command.changes_stage() { identical(stage, old stage) }
@@ -118,9 +121,9 @@ pub fn apply(edit stage: Stage, command: Command, now: Moment) -> Text {
       stage.amend_take(index, number, rating, performers, place.after)
       report.logged_take(stage, index, number)
     }
-    :amend_check(number, correction) => {
+    :amend_check(number, correction, performer) => {
       before = copy stage
-      stage.amend_check(number, correction.finding)
+      stage.amend_check(number, correction.finding, performer)
       report.logged_check(stage, number - 1) + report.consequences(before, stage, now)
     }
     :list(performer) => report.shot_list(stage, performer.map(name => stage.performer(name)), now)
@@ -146,6 +149,7 @@ pub fn explain(refusal: Refusal) -> Text {
     :unknown_take(move, number) => "{move} has no take {number}"
     :unknown_check(number) => "there's no check {number}"
     :refit_of_cameras => "only markers can be refitted"
+    :performer_for_cameras => "a camera check can't be given to a performer"
     :no_cast => "name at least one performer"
     :no_such_time => "New Zealand's clocks never show that time"
   }

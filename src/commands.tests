@@ -419,7 +419,7 @@ fn Model.follow(edit self, edit stage: Stage, step: Step) {
       }
 
       if @checks[index].person is none and given_to is not none {
-        expect @run(edit stage, line) fails Refusal(_)
+        expect @run(edit stage, line) fails Refusal.performer_for_cameras
         return
       }
 

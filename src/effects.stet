@@ -1,7 +1,7 @@
 // When each command is accepted and what it does to the stage, stated apart from the code that does
 // it. None of this is run. `commands.apply` is proved to meet it.
 import unicode
-import ./checks { Check, Equipment, Finding }
+import ./checks { Equipment, Finding }
 import ./commands { Command, Correction, Outcome, Place, RefitReason }
 import ./moves { Rating, Take }
 import ./names { is_named_by, is_same_name }
@@ -23,8 +23,11 @@ pub spec fn is_allowed(command: Command, stage: Stage) -> Bool {
       and any move in stage.moves {
         is_same_name(move.name, name) and 1 <= number <= move.takes.size
       }
-    :amend_check(number, correction) => stage.checks.get(number - 1) is some(check)
+    :amend_check(number, correction, none) => stage.checks.get(number - 1) is some(check)
       and (check.equipment is :markers(_) or correction is :pass | :fail | :void)
+    :amend_check(number, _, some(name)) => stage.checks.get(number - 1) is some(check)
+      and check.equipment is :markers(_)
+      and stage.has_performer(name)
     :cameras(_) | :list(none) | :picks | :checks => true
   }
 }
@@ -54,8 +57,8 @@ pub spec fn is_effect(command: Command, before: Stage, after: Stage, now: Moment
       is_same_name(was.name, name)
         and amends_take(before, after, index, number, rating, performers, place)
     }
-    :amend_check(number, correction) =>
-      amends_check(before, after, number, corrected_to(correction))
+    :amend_check(number, correction, performer) =>
+      amends_check(before, after, number, corrected_to(correction), performer)
     :list(_) | :show(_) | :picks | :checks => identical(after, before)
   }
 }
@@ -206,9 +209,23 @@ spec fn amends_take(
     }
 }
 
-spec fn amends_check(before: Stage, after: Stage, number: Int, finding: Finding) -> Bool {
+spec fn amends_check(
+  before: Stage,
+  after: Stage,
+  number: Int,
+  finding: Finding,
+  performer: Text?,
+) -> Bool {
   identical(after.departures, before.departures)
     and after.moves == before.moves
     and before.checks.get(number - 1) is some(check)
-    and after.checks == before.checks.with_item_at(number - 1, Check { ..check, finding })
+    and after.checks.get(number - 1) is some(amended)
+    and after.checks == before.checks.with_item_at(number - 1, amended)
+    and amended.finding == finding
+    and amended.at == check.at
+    and if performer is some(name) {
+      amended.equipment is :markers(owner) and is_same_name(owner, name)
+    } else {
+      amended.equipment == check.equipment
+    }
 }

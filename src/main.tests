@@ -319,9 +319,10 @@ test "whatever fails, each other change is saved whole or not at all" with scena
     "amend haka 1 reject",
     "amend haka 1 ok --after 1",
     "amend-check 1 fail",
+    "amend-check 2 fail Tama",
   )
   with_stage(() => {
-    for arguments in ["take haka ok", "cameras pass"] { _ = retake(arguments) }
+    for arguments in ["take haka ok", "cameras pass", "markers Ana pass"] { _ = retake(arguments) }
     check_all_or_nothing(command, reads: ["list", "picks"])
   })
 }
@@ -697,5 +698,16 @@ test "a check that's given to the right performer reaches their takes, and clear
       #3  Thu 7 Jan 2027 10:00  the cameras passed
 
       """
+  })
+}
+
+test "a check is given to nobody if it's of the cameras, or the name is unknown" with scenarios {
+  with_log(wrong_performer_log, () => {
+    expect_error("amend-check 3 fail Ana", 1, "a camera check can't be given to a performer")
+    expect_error(
+      "amend-check 1 pass Anna",
+      1,
+      "no performer is called Anna. Add one with `retake performer`",
+    )
   })
 }

@@ -2,7 +2,7 @@
 // the takes and the checks, so they can't go stale.
 import json { Json }
 import unicode
-import ./checks { Check, Equipment, Finding, keeps_checks, keeps_findings }
+import ./checks { Check, Equipment, Finding, keeps_checks, keeps_equipment, keeps_findings }
 import ./moves { Move, Rating, keeps_positions, keeps_ratings_and_casts, keeps_takes }
 import ./names {
   Cast, Name, are_distinct, cast_of, find_repeat, is_name, is_named_by, is_same_name,
@@ -39,6 +39,7 @@ pub type Stage {
   // A take's calibration and doubt depend on its place among the checks.
   claim every method { keeps_checks(old @checks, @checks) }
   claim every method except [amend_check] { keeps_findings(old @checks, @checks) }
+  claim every method except [amend_check] { keeps_equipment(old @checks, @checks) }
 
   // Two moves of one name would each have a take 1, and two such performers would split their
   // checks. A reader can't test this as a claim, so `Stage.decode` does.
@@ -90,6 +91,7 @@ pub type Refusal =
   | unknown_take(move: Text, number: Int)
   | unknown_check(Text)
   | refit_of_cameras
+  | performer_for_cameras
   | no_cast
   | no_such_time
 
@@ -267,11 +269,17 @@ pub fn Stage.log_check(edit self, equipment: Equipment, finding: Finding, now: M
   @checks.size - 1
 }
 
-// Corrects what a check found. It keeps its place among the takes, which logging it again wouldn't.
-pub fn Stage.amend_check(edit self, number: Int, finding: Finding) {
+// Corrects what a check found, and whose markers it was of if a performer is named. It keeps its
+// place among the takes, which logging it again wouldn't.
+pub fn Stage.amend_check(edit self, number: Int, finding: Finding, performer: Text?) {
   if not (1 <= number <= @checks.size) { fail Refusal.unknown_check("{number}") }
   if @checks[number - 1].equipment is :cameras and finding is :routine_refit | :slipped_refit {
     fail Refusal.refit_of_cameras
+  }
+
+  if performer is some(typed) {
+    if @checks[number - 1].equipment is :cameras { fail Refusal.performer_for_cameras }
+    @checks[number - 1].equipment = :markers(@performer(typed))
   }
 
   @checks[number - 1].finding = finding
