@@ -711,3 +711,29 @@ test "a check is given to nobody if it's of the cameras, or the name is unknown"
     )
   })
 }
+
+test "a misspelled name is announced as new, and so is a fault that reaches no take"
+    with scenarios {
+  with_log(wrong_performer_log, () => {
+    expect retake("performer Anna 2099-01-14 09:00")
+      == "New performer: Anna leaves Wed 14 Jan 2099 09:00.\n"
+    expect retake("markers Anna fail") == """
+      Check 4: Anna's markers FAILED.
+      New takes with Anna's markers are in doubt until a good check is logged.
+      No take has Anna in it.
+
+      """
+    expect retake("refit anna slipped")
+      == "Check 5: Anna's markers had SLIPPED, and were refitted.\nNo take has Anna in it.\n"
+    expect retake("move wlak Ana") == "New move: wlak is planned for Ana.\n"
+  })
+}
+
+test "a dropped move isn't new when it comes back, and its takes still count" with scenarios {
+  with_stage(() => {
+    for arguments in ["take walk reject Tama", "drop walk"] { _ = retake(arguments) }
+    expect retake("refit Tama slipped")
+      == "Check 1: Tama's markers had SLIPPED, and were refitted.\n"
+    expect retake("move ' WALK ' Ana") == "walk is planned for Ana.\n"
+  })
+}
