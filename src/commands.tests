@@ -37,6 +37,11 @@ fn names(people: [Person], separator: Str) -> Text {
 // The names were added in lower case.
 fn typed(people: People?) -> Text { names(people else return "", " ").upper_ascii() }
 
+// Returns how a name is typed to `performer` or `move`, and how their answer begins.
+fn introduce(name: Str, kind: Str, is_known: Bool) -> (Text, Text) {
+  if is_known { (name.upper_ascii(), "") } else { (name, "New {kind}: ") }
+}
+
 fn after_option(after: Int?) -> Text { "--after {after else return ""}" }
 
 fn clock_text(hour: Int) -> Text { "Tue 12 Jan 2027 0{hour}:00" }
@@ -350,8 +355,9 @@ fn Model.follow(edit self, edit stage: Stage, step: Step) {
     :plan(move, people) => {
       @casts[move] = members(people)
       _ = @dropped.swap_remove(move)
-      expect @run(edit stage, "move {move.name} {typed(people)}")
-        == ["{move.name} is planned for {names(members(people), " + ")}."]
+      (name, news) = introduce(move.name, "move", is_known: before.casts.has(move))
+      expect @run(edit stage, "move {name} {typed(people)}")
+        == ["{news}{move.name} is planned for {names(members(people), " + ")}."]
     }
     :drop(move) => {
       _ = @dropped.add(move)
@@ -359,8 +365,9 @@ fn Model.follow(edit self, edit stage: Stage, step: Step) {
     }
     :leave(person, hour) => {
       @hours[person] = hour
-      expect @run(edit stage, "performer {person.name} 2027-01-12 0{hour}:00")
-        == ["{person.name} leaves {clock_text(hour)}."]
+      (name, news) = introduce(person.name, "performer", is_known: before.hours.has(person))
+      expect @run(edit stage, "performer {name} 2027-01-12 0{hour}:00")
+        == ["{news}{person.name} leaves {clock_text(hour)}."]
     }
     :set_clock(hour) => @clock = hour
     :shoot(move, rating, people, nth_place) => {
@@ -403,7 +410,14 @@ fn Model.follow(edit self, edit stage: Stage, step: Step) {
       @events.push(:checked(@checks.size))
       @checks.push(ModelCheck { person, result, hour: @clock })
       @mark_takes()
-      expect @run(edit stage, line) == @check_answer(before, @checks.size - 1)
+      var answer = @check_answer(before, @checks.size - 1)
+      if person is some(who)
+          and result is :fail | :slipped
+          and @takes.all(shot => not shot.cast.has(who)) {
+        answer.push("No take has {who.name} in it.")
+      }
+
+      expect @run(edit stage, line) == answer
     }
     :amend_check(nth, result, given_to) => {
       index = nth % (@checks.size + 1)
