@@ -26,10 +26,6 @@ SPEC.md leaves these open. Each says what the program does today.
   asking for their markers, though takes with them can still be logged. Their own list still asks.
 - **Should a fallback's equipment be checked too?** The list asks only about each move's pick. If
   someone who is only in the fallback goes home unchecked, and the pick is lost, the fallback is used.
-- **Should a name that's nearly a known one be refused?** `performer` and `move` add it as new, and
-  word their answer as for a change. So `performer Anna`, meant for Ana, leaves Ana's time as it was,
-  and `markers Anna fail` is then accepted and reaches no take. A pasted name with an invisible
-  character or a doubled space is new too. No command removes or renames a performer.
 
 ## Rules that must always hold
 1. A take number is never used twice within a move, and a logged take is never lost.
@@ -60,7 +56,8 @@ SPEC.md leaves these open. Each says what the program does today.
 - `--after` refuses any number but 0 or a check's, even a negative one or a fraction, with exit code
   1. Anything that isn't a number is a wrong command line.
 - Names match whatever their case and surrounding spaces, and keep their first spelling. Macrons
-  count, so Maui isn't Māui.
+  count, so Maui isn't Māui, and so do doubled spaces.
+- Bringing back a dropped move isn't adding one, so its answer has no `New move: `.
 - A departure in the hour that the clocks repeat means the first. One in the hour they skip is refused.
 - A take needs its move and its performers to have been added first, so that a typo can't start a
   second run of numbers, or hide a take from a marker fault.

@@ -66,6 +66,14 @@ If you logged a marker check or a refit for the wrong performer, give it to the 
 It keeps its number, place and time, and acts as if it had always been hers. The answer says which
 takes that put in doubt, and which it cleared.
 
+Names match whatever their case and surrounding spaces, but near spellings aren't guessed at. Anna
+is a different person from Ana, and so is an Ana that was pasted with an invisible character. No
+command removes or renames a performer. So watch for these:
+
+- The answer begins with `New performer: ` or `New move: ` whenever one was added.
+- `markers Anna fail` and `refit Anna slipped` end with `No take has Anna in it.` if no take of any
+  move has her, dropped or not. The check is still logged, so give it to Ana if it was hers.
+
 ## Commands
 
 | Command | What it does |

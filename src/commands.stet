@@ -94,12 +94,16 @@ pub fn apply(edit stage: Stage, command: Command, now: Moment) -> Text {
   match command {
     :performer(name, date, time_of_day) => {
       leaves = stage_time.to_moment(date, time_of_day) else fail Refusal.no_such_time
+      known = stage.departures.size
       performer = stage.set_departure(name, leaves)
-      "{performer} leaves {stage_time.show(leaves)}.\n"
+      news = if stage.departures.size > known { "New performer: " } else { "" }
+      "{news}{performer} leaves {stage_time.show(leaves)}.\n"
     }
     :move(name, performers) => {
-      move = stage.moves[stage.plan_move(name, performers)]
-      "{move.name} is planned for {report.cast_text(move.cast)}.\n"
+      known = stage.moves.size
+      index = stage.plan_move(name, performers)
+      news = if stage.moves.size > known { "New move: " } else { "" }
+      news + report.planned_move(stage, index)
     }
     :drop(move) => {
       index = stage.move_index(move)
@@ -138,7 +142,9 @@ fn log_check(edit stage: Stage, equipment: Equipment, finding: Finding, now: Mom
 
   before = copy stage
   index = stage.log_check(equipment, finding, now)
-  report.logged_check(stage, index) + report.consequences(before, stage, now)
+  report.logged_check(stage, index)
+    + report.consequences(before, stage, now)
+    + report.no_take_warning(stage, index)
 }
 
 pub fn explain(refusal: Refusal) -> Text {

@@ -34,7 +34,8 @@ fn with_stage(scene: fn()) {
 
 test "names match in any case, and keep their first spelling" with scenarios {
   with_stage(() => {
-    expect retake("performer ' Māui ' 2099-01-15 09:00") == "Māui leaves Thu 15 Jan 2099 09:00.\n"
+    expect retake("performer ' Māui ' 2099-01-15 09:00")
+      == "New performer: Māui leaves Thu 15 Jan 2099 09:00.\n"
     expect retake("performer MĀUI 2099-01-15 10:00") == "Māui leaves Thu 15 Jan 2099 10:00.\n"
     expect retake("move WALK māui ana ANA") == "walk is planned for Ana + Māui.\n"
   })

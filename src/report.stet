@@ -21,6 +21,11 @@ pub fn standing(stage: Stage, index: Size) -> Text {
   }
 }
 
+pub fn planned_move(stage: Stage, index: Size) -> Text {
+  move = stage.moves[index]
+  "{move.name} is planned for {cast_text(move.cast)}.\n"
+}
+
 // Confirms what is logged of a take, and says where that leaves its move.
 pub fn logged_take(stage: Stage, index: Size, number: Size) -> Text {
   move = stage.moves[index]
@@ -143,6 +148,15 @@ pub fn logged_check(stage: Stage, index: Size) -> Text {
   }
 
   text
+}
+
+// A fault in the markers of someone who is in no take may have been logged under the wrong name.
+pub fn no_take_warning(stage: Stage, index: Size) -> Text {
+  check = stage.checks[index]
+  :markers(performer) = check.equipment else return ""
+  if not check.finding.is_fault { return "" }
+  has_take = stage.moves.any(move => move.takes.any(recorded => recorded.cast.has(performer)))
+  if has_take { "" } else { "No take has {performer} in it.\n" }
 }
 
 // Returns the takes that are in doubt by the checks `after`, but weren't by those `before`.
