@@ -738,3 +738,12 @@ test "a dropped move isn't new when it comes back, and its takes still count" wi
     expect retake("move ' WALK ' Ana") == "walk is planned for Ana.\n"
   })
 }
+
+test "planning a move that's finished says so, since it won't be on anyone's list" with scenarios {
+  with_log(mended_cameras_log, () => {
+    _ = retake("take walk best --after 0")
+    expect retake("move walk Tama") == "walk is planned for Tama.\nwalk is finished, with take 2.\n"
+    _ = retake("drop walk")
+    expect retake("move walk Ana") == "walk is planned for Ana.\nwalk is finished, with take 2.\n"
+  })
+}
