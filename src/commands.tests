@@ -356,8 +356,9 @@ fn Model.follow(edit self, edit stage: Stage, step: Step) {
       @casts[move] = members(people)
       _ = @dropped.swap_remove(move)
       (name, news) = introduce(move.name, "move", is_known: before.casts.has(move))
-      expect @run(edit stage, "move {name} {typed(people)}")
-        == ["{news}{move.name} is planned for {names(members(people), " + ")}."]
+      var answer: List<Text> = ["{news}{move.name} is planned for {names(members(people), " + ")}."]
+      if @pick(move) is not none { answer.push(@standing(move)) }
+      expect @run(edit stage, "move {name} {typed(people)}") == answer
     }
     :drop(move) => {
       _ = @dropped.add(move)
