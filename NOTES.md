@@ -18,8 +18,6 @@ SPEC.md leaves these open. Each says what the program does today.
 - **Does a take with a stand-in finish a move?** Yes, if the director approves it. Marker faults go
   by who was really in the take, and reshoots go by the move's planned cast, even if they have left.
   So a reshoot isn't on the stand-in's own list until `move` gives it to them.
-- **Should a new cast reopen a finished move?** It doesn't, and `move` doesn't say so. After Ana's
-  walk is finished, `move walk Tama` leaves Tama nothing to shoot. A walk from each needs two names.
 - **Should a failed check print the whole list?** It prints the moves that it reopened, and how many
   are left in all. If it puts no take in doubt, it prints neither. `list` has the rest.
 - **Has a performer left once their time has come?** The list for everyone takes it so, and stops
@@ -57,6 +55,7 @@ SPEC.md leaves these open. Each says what the program does today.
   1. Anything that isn't a number is a wrong command line.
 - Names match whatever their case and surrounding spaces, and keep their first spelling. Macrons
   count, so Maui isn't Māui, and so do doubled spaces.
+- A new cast doesn't reopen a finished move, so a walk from each of two performers needs two names.
 - Bringing back a dropped move isn't adding one, so its answer has no `New move: `.
 - A departure in the hour that the clocks repeat means the first. One in the hour they skip is refused.
 - A take needs its move and its performers to have been added first, so that a typo can't start a

@@ -79,7 +79,7 @@ command removes or renames a performer. So watch for these:
 | Command | What it does |
 |-|-|
 | `performer NAME DATE TIME` | Adds a performer, or changes when they leave. |
-| `move NAME PERFORMER...` | Adds a move, changes its cast, or brings back a dropped one. |
+| `move NAME PERFORMER...` | Adds a move, changes its cast, or brings back a dropped one. A finished move stays finished, and the answer says so. |
 | `drop MOVE` | Takes a move off the list. |
 | `take MOVE RATING [PERFORMER...] [--after N]` | Logs a take as `best`, `ok` or `reject`, and numbers it. Name the cast if it isn't the planned one. It comes after every check, or just after check N. |
 | `cameras RESULT` | Logs a camera check as `pass` or `fail`. |

@@ -21,9 +21,11 @@ pub fn standing(stage: Stage, index: Size) -> Text {
   }
 }
 
+// A finished move stays finished whoever it's planned for, and so won't be on their list.
 pub fn planned_move(stage: Stage, index: Size) -> Text {
   move = stage.moves[index]
-  "{move.name} is planned for {cast_text(move.cast)}.\n"
+  planned = "{move.name} is planned for {cast_text(move.cast)}.\n"
+  if move.pick(stage.checks) is none { planned } else { planned + standing(stage, index) }
 }
 
 // Confirms what is logged of a take, and says where that leaves its move.
