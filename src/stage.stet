@@ -244,6 +244,7 @@ pub fn Stage.amend_take(
     == (1 <= number <= @moves[index].takes.size
       and @has_performers(performers)
       and @has_place(after))
+  claim if after is none { keeps_places(old @moves, @moves) }
 
   move = @moves[index]
   if not (1 <= number <= move.takes.size) { fail Refusal.unknown_take(move.name, number) }
@@ -272,6 +273,8 @@ pub fn Stage.log_check(edit self, equipment: Equipment, finding: Finding, now: M
 // Corrects what a check found, and whose markers it was of if a performer is named. It keeps its
 // place among the takes, which logging it again wouldn't.
 pub fn Stage.amend_check(edit self, number: Int, finding: Finding, performer: Text?) {
+  claim if performer is none { keeps_equipment(old @checks, @checks) }
+
   if not (1 <= number <= @checks.size) { fail Refusal.unknown_check("{number}") }
   if @checks[number - 1].equipment is :cameras and finding is :routine_refit | :slipped_refit {
     fail Refusal.refit_of_cameras
