@@ -34,3 +34,13 @@ grep -q 'm1  doubt on take 4  falls back to take' out
 "$PROGRAM" list > out
 grep -qx '160 moves left to shoot.' out
 test "$(grep -o '^p[0-9]' out | tr -d '\n')" = p4p0
+
+# Giving p4's refit to p3 clears one performer's 80 moves, and reopens the other's.
+"$PROGRAM" amend-check 4 slipped p3 > out
+test "$(grep -c 'cleared' out)" -eq 80
+test "$(grep -c 'RESHOOT$' out)" -eq 80
+
+# A late take from before the cameras failed is sound, until it's moved to after that.
+"$PROGRAM" take m2 best --after 0 | grep -qx 'm2 is finished, with take 4.'
+"$PROGRAM" amend m2 4 best --after 2 > out
+grep -q "in doubt, by check 2" out
