@@ -1,29 +1,12 @@
 # Notes
 
 ## Open questions
-SPEC.md leaves these open. Each says what the program does today.
+Each says what the program does today.
 
-- **Is a marker refit a fault?** It may be a morning's suiting up, or the mend for a marker that
-  slipped. The operator has to say which. Either kind counts as a good check from then on, and only
-  a `slipped` one casts doubt on earlier takes. So after a `routine` one, no later failed check
-  reaches the takes before it, though nobody checked them. It could count for nothing instead.
-- **What of takes shot after a failed check, and before the next good one?** They were shot on
-  equipment known to be faulty, so they are in doubt too.
-- **Does a later good check lift doubt?** No. It shows that the fault was mended, and not that the
-  earlier takes were sound. Only amending a check that was logged wrongly, or a take's cast, does.
-- **Is a take in doubt before any check has vouched for it?** No. It finishes its move, and the list
-  names the checks that are still worth making.
-- **Are "acceptable" and "approved" the same?** Yes. The ratings are `best`, `ok` and `reject`, and
-  the first two are approved.
-- **Does a take with a stand-in finish a move?** Yes, if the director approves it. Marker faults go
-  by who was really in the take, and reshoots go by the move's planned cast, even if they have left.
-  So a reshoot isn't on the stand-in's own list until `move` gives it to them.
-- **Should a failed check print the whole list?** It prints the moves that it reopened, and how many
-  are left in all. If it puts no take in doubt, it prints neither. `list` has the rest.
-- **Has a performer left once their time has come?** The list for everyone takes it so, and stops
-  asking for their markers, though takes with them can still be logged. Their own list still asks.
-- **Should a fallback's equipment be checked too?** The list asks only about each move's pick. If
-  someone who is only in the fallback goes home unchecked, and the pick is lost, the fallback is used.
+- **Should `amend-check` warn of more when it gives a check away?** Its answer has the usual form. So
+  it doesn't add `No take has Anna in it.`, as `markers Anna fail` would. And if it takes away the
+  pass that had mended Tama's markers, it names his takes that are now in doubt, but doesn't say
+  that new ones will be too.
 
 ## Rules that must always hold
 1. A take number is never used twice within a move, and a logged take is never lost.
@@ -50,6 +33,18 @@ SPEC.md leaves these open. Each says what the program does today.
     theirs.
 
 ## Other rules
+- Either kind of refit counts as a good check from then on, and only a `slipped` one casts doubt on
+  earlier takes. So after a `routine` one, no later failed check reaches the takes before it.
+- Takes that were shot after a failed check, and before the next good one, are in doubt too.
+- A later good check doesn't lift doubt. Only amending a check, or a take's cast or place, does.
+- A take that no check has vouched for isn't in doubt. It finishes its move, and the list names the
+  checks that are still worth making.
+- "Acceptable" and "approved" are the same: a rating of `best` or `ok`.
+- An approved take with a stand-in finishes its move. Marker faults go by who was really in the take,
+  and reshoots go by the move's planned cast, even if they have left. So a reshoot isn't on the
+  stand-in's own list until `move` gives it to them.
+- A failed check prints the moves that it reopened, and how many are left in all. If it puts no take
+  in doubt, it prints neither. `list` has the rest.
 - Which takes a check covers goes by their places among the checks, and never by the computer's clock.
 - `--after` refuses any number but 0 or a check's, even a negative one or a fraction, with exit code
   1. Anything that isn't a number is a wrong command line.
@@ -61,8 +56,10 @@ SPEC.md leaves these open. Each says what the program does today.
 - A take needs its move and its performers to have been added first, so that a typo can't start a
   second run of numbers, or hide a take from a marker fault.
 - Casts with the same deadline are listed by name, and a cast's moves in the order of planning.
-- A performer who has left stays on the list, marked, and takes with them can still be logged.
+- A performer has left once their time has come. They stay on the list, marked, and takes with them
+  can still be logged. The list for everyone stops asking for their markers, but their own still asks.
 - The checks still worth making go by each finished move's pick, even if it has a safe take to fall
-  back on. A performer's list counts the moves that are planned for them, or whose pick they're in.
+  back on, and never by a fallback. A performer's list counts the moves that are planned for them, or
+  whose pick they're in.
 - A take can't be deleted. One that was logged by mistake is amended to `reject`, and keeps its number.
 - A dropped move can't have new takes, even late ones.

@@ -103,21 +103,22 @@ The proofs cover every command that runs to its end. They don't rule out a crash
 What a command does to the log:
 
 - A take is logged for the move that was named, with the rating given, and with the cast that was
-  named or else the planned one. Its place is after every check so far, and its number is higher
-  than every earlier one in its move.
+  named or else the planned one. Its place is just after the check that `--after` names, or else
+  after every check so far. Its number is higher than every earlier one in its move.
 - `cameras`, `markers` and `refit` each add one check at the end, with the equipment and the finding
   that they were given.
-- No command removes, reorders or renumbers a take or a check. Only `amend` changes a take's rating
-  or cast, and only `amend-check` changes a finding. Each changes just the one that was named, to
-  what was given.
+- No command removes or renumbers a take or a check, changes the time when it was logged, or moves a
+  check. Only `amend` changes a take's rating or cast, and only with `--after` does it change its
+  place. Only `amend-check` changes a finding, or whose markers were checked. Each changes just the
+  one that was named, to what was given.
 - `performer`, `move` and `drop` change only the performer or the move that they name. No command
   gives two moves, or two performers, the same name.
 - A command is refused exactly when it names an unknown performer, move, take or check, plans a move
-  with no cast, logs a take of a dropped move, refits the cameras, or gives an impossible time. A
-  refused command changes nothing.
+  with no cast, logs a take of a dropped move, refits the cameras, gives a camera check to a
+  performer, or gives an impossible time. A refused command changes nothing.
 - A change is answered only after its save has succeeded, and a command that only prints never writes.
 
-What is worked out from the log:
+What is worked out from the log, going by each take's place, however late it was logged or amended:
 
 - A take is in doubt exactly when a fault was found in the cameras, or in the markers of someone in
   that take, with no good check of the same equipment between the take and the fault. Logging
@@ -150,9 +151,11 @@ later takes would then fall among the wrong checks. Use `amend-check NUMBER void
 - **Reading the command line,** which spellings of a name match, and New Zealand time. The proofs
   take these as given.
 - **All of the printed text.** That includes the doubt, fallbacks and reshoots that a check reports,
-  which shots are on one performer's list, the calibrations shown, and how many moves wait for each
-  check. On generated days with four moves and three performers, every command's answer is compared
-  with an independent model's, apart from its spacing.
+  which shots are on one performer's list, the calibrations shown, how many moves wait for each
+  check, and the warnings about new names and finished moves. On generated days with four moves and
+  three performers, every command's answer is compared with an independent model's, apart from its
+  spacing. The model replays each day as if every take had been logged on time, and every check for
+  the right performer.
 - **Saving the log:** that the file holds what the command did, whole, after a power cut or when two
   operators log at once. The tests cut the power during each kind of change, and run commands at
   the same time, including a week of 1,200 takes through the built program.
