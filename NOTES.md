@@ -1,12 +1,7 @@
 # Notes
 
 ## Open questions
-Each says what the program does today.
-
-- **Should `amend-check` warn of more when it gives a check away?** Its answer has the usual form. So
-  it doesn't add `No take has Anna in it.`, as `markers Anna fail` would. And if it takes away the
-  pass that had mended Tama's markers, it names his takes that are now in doubt, but doesn't say
-  that new ones will be too.
+None.
 
 ## Rules that must always hold
 1. A take number is never used twice within a move, and a logged take is never lost.
@@ -31,6 +26,11 @@ Each says what the program does today.
 10. A take that's logged late, or moved, has the doubt and calibration that it would have had if it
     had been logged on time. A check that's given to another performer acts as if it had always been
     theirs.
+11. A scheduled move lies within one stretch of stage hours, while its whole cast is here, and
+    overlaps no other.
+12. Every move on the list is either scheduled once or reported as not fitting, and no other move is.
+13. Hours, minutes and arrivals never change a take, doubt, a pick or the list's order, or stop
+    anything from being logged.
 
 ## Other rules
 - Either kind of refit counts as a good check from then on, and only a `slipped` one casts doubt on
@@ -52,7 +52,7 @@ Each says what the program does today.
   count, so Maui isn't Māui, and so do doubled spaces.
 - A new cast doesn't reopen a finished move, so a walk from each of two performers needs two names.
 - Bringing back a dropped move isn't adding one, so its answer has no `New move: `.
-- A departure in the hour that the clocks repeat means the first. One in the hour they skip is refused.
+- A time in the hour that the clocks repeat means the first. One in the hour they skip is refused.
 - A take needs its move and its performers to have been added first, so that a typo can't start a
   second run of numbers, or hide a take from a marker fault.
 - Casts with the same deadline are listed by name, and a cast's moves in the order of planning.
@@ -63,3 +63,15 @@ Each says what the program does today.
   whose pick they're in.
 - A take can't be deleted. One that was logged by mistake is amended to `reject`, and keeps its number.
 - A dropped move can't have new takes, even late ones.
+- `amend-check` answers in its usual form when it gives a check away. It doesn't add `No take has
+  Anna in it.`, or say that the old owner's new takes will be in doubt.
+- `minutes` refuses any number but a whole one from 1 to 600 with exit code 1. A word there, a date
+  or a time that can't be read, or a date with no time for `schedule`, is a wrong command line.
+- Two stretches can't touch, since each time has to be later than the last. None runs past midnight.
+- Times may have seconds, which count but aren't printed. Moves only start on whole minutes, so
+  someone who arrives at 11:10:30 is first shot at 11:11.
+- Hours that have passed still count as stage hours. If no others are set, nothing fits.
+- The warning only follows a count of the moves left. So `take`, `drop`, `performer`, the three
+  settings, and a check that changes no take's doubt never give it.
+- `schedule DATE TIME` also goes by that time for who has left, and whose markers are worth checking.
+  It still counts every take and check in the log, even those that were logged later.
