@@ -87,6 +87,7 @@ command removes or renames a performer. So watch for these:
 | `refit PERFORMER REASON` | Logs a marker refit as `routine` or `slipped`. Both count as a good check from then on, and `slipped` also as a failed one for the takes before it. |
 | `amend MOVE NUMBER RATING [PERFORMER...] [--after N]` | Corrects a take's rating, and its cast or its place if you give one. |
 | `amend-check NUMBER RESULT [PERFORMER]` | Corrects a check to `pass`, `fail`, `routine`, `slipped` or `void`. Name a performer to give them a marker check or a refit. |
+| `hours DATE [FROM TO]...` | Sets that day's stretches of stage time, in order. With no times, it clears the day. |
 | `list [PERFORMER]` | Prints the remaining shots, grouped by cast, earliest departure first. |
 | `show MOVE` | Prints a move's takes, with their calibrations and any doubt. |
 | `picks` | Prints the take to use for each finished move: the best rated that is free of doubt, and the highest numbered of equals. |
@@ -140,7 +141,8 @@ A log that was edited by hand is refused, with exit code 3, and left as it is, i
 - a move's takes aren't numbered 1, 2, 3 and so on, or a take comes after more checks than there are;
 - a cast or a check has someone who isn't a performer, spelled exactly as in `departures`;
 - a name is blank or has control characters, or two moves or two performers have names that match;
-- the cameras were refitted.
+- the cameras were refitted;
+- a day in `hours` has no stretch, or a time that isn't later than the last.
 
 An edit that leaves the log consistent, such as a changed rating or a deleted last take, can't be
 noticed, and a deleted take's number is given out again. Never delete a check from the file, since

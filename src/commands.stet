@@ -3,6 +3,7 @@ import cli
 import time
 import ./checks { Equipment, Finding, keeps_checks, keeps_equipment, keeps_findings }
 import ./effects { is_allowed, is_effect }
+import ./hours { hours_of }
 import ./moves { Rating }
 import ./names { Name }
 import ./report
@@ -25,6 +26,8 @@ pub type Command =
   | amend(move: Text, number: Size, rating: Rating, performers: List<Text>, Place)
   // correct a check to pass, fail, routine, slipped or void, and whose it was if you name someone
   | amend_check(number: Size, result: Correction, performer: Text?)
+  // set a day's stretches of stage time, as FROM TO FROM TO ..., or clear the day with no times
+  | hours(date: time.Date, times: List<time.TimeOfDay>)
   | list(performer: Text?)  // print the shots that remain, for everyone or for one performer
   | show(move: Text)        // print a move's takes, with their calibrations and any doubt
   | picks                   // print the take to use for each finished move
@@ -65,6 +68,7 @@ pub fn Command.changes_stage(self) -> Bool {
     :performer(_, _, _) | :move(_, _) | :drop(_) => true
     :log_take(_, _, _, _) | :amend(_, _, _, _, _) => true
     :cameras(_) | :markers(_, _) | :refit(_, _) | :amend_check(_, _, _) => true
+    :hours(_, _) => true
     :list(_) | :show(_) | :picks | :checks => false
   }
 }
@@ -130,6 +134,10 @@ pub fn apply(edit stage: Stage, command: Command, now: Moment) -> Text {
       stage.amend_check(number, correction.finding, performer)
       report.logged_check(stage, number - 1) + report.consequences(before, stage, now)
     }
+    :hours(date, times) => {
+      stage.set_hours(date, hours_of(date, times))
+      report.stage_hours(stage, date)
+    }
     :list(performer) => report.shot_list(stage, performer.map(name => stage.performer(name)), now)
     :show(move) => report.move_history(stage, stage.move_index(move))
     :picks => report.picks(stage)
@@ -158,5 +166,7 @@ pub fn explain(refusal: Refusal) -> Text {
     :performer_for_cameras => "a camera check can't be given to a performer"
     :no_cast => "name at least one performer"
     :no_such_time => "New Zealand's clocks never show that time"
+    :unpaired_times => "give each stretch a start and an end"
+    :times_out_of_order => "each time has to be later than the last"
   }
 }

@@ -13,6 +13,12 @@ type Hour = Int where 1 <= it <= 3
 // Chooses a take or a check, by counting round those that there are.
 type Nth = Int where 0 <= it < 40
 
+// A time of day in fives of minutes, from before the clock's first hour until after its last.
+type Tick = Int where 10 <= it <= 40
+
+// The clock and the departures stay on the first of these days.
+type Day = tuesday | wednesday
+
 // A cast as it's typed: in any order, and perhaps with repeats.
 type People = List<Person> where 1 <= it.size <= 3
 
@@ -27,6 +33,7 @@ type Step =
   | amend(Nth, Rating, People?, after: Nth?)
   | check(Person?, Correction)
   | amend_check(Nth, Correction, given_to: Person?)
+  | set_hours(Day, List<Tick>)
 
 fn members(people: [Person]) -> List<Person> { Person.all.filter(person => people.has(person)) }
 
@@ -45,6 +52,19 @@ fn introduce(name: Str, kind: Str, is_known: Bool) -> (Text, Text) {
 fn after_option(after: Int?) -> Text { "--after {after else return ""}" }
 
 fn clock_text(hour: Int) -> Text { "Tue 12 Jan 2027 0{hour}:00" }
+
+// The model's minutes count from the midnight that starts Tuesday.
+fn minute_of(day: Day, tick: Tick) -> Int { Int(day) * 1440 + tick * 5 }
+
+fn time_text(minute: Int) -> Text {
+  "{(minute % 1440 / 60).zero_pad(2)}:{(minute % 60).zero_pad(2)}"
+}
+
+fn day_text(day: Day) -> Text {
+  if day is :tuesday { "Tue 12 Jan 2027" } else { "Wed 13 Jan 2027" }
+}
+
+fn typed_day(day: Day) -> Text { "2027-01-{12 + Int(day)}" }
 
 fn moves_text(count: Int) -> Text {
   if count == 1 { "1 move" } else { "{count} moves" }
@@ -108,6 +128,7 @@ type Model {
   takes: List<ModelTake> = [],
   checks: List<ModelCheck> = [],
   events: List<Event> = [],  // in the order in which they happened, whenever they were logged
+  stretches: List<(Int, Int)> = [],
 }
 
 // Chooses a number for `--after`. It may be one more than there are checks.
@@ -443,6 +464,30 @@ fn Model.follow(edit self, edit stage: Stage, step: Step) {
       @mark_takes()
       expect @run(edit stage, line) == @check_answer(before, index)
     }
+    :set_hours(day, ticks) => {
+      times = ticks.map(tick => minute_of(day, tick))
+      line = "hours {typed_day(day)} {times.map(time_text).join(" ")}"
+      if times.size % 2 == 1 {
+        expect @run(edit stage, line) fails Refusal.unpaired_times
+        return
+      }
+
+      if not times.is_sorted() or Set.of(times).size < times.size {
+        expect @run(edit stage, line) fails Refusal.times_out_of_order
+        return
+      }
+
+      pairs = List.filled_by(times.size / 2, i => (times[2 * i], times[2 * i + 1]))
+      @stretches = @stretches.filter(((from, _)) => from / 1440 != Int(day)) + pairs
+      spans = pairs.map(((from, to)) => "{time_text(from)}-{time_text(to)}").join(", ")
+      answer = if pairs.is_empty() {
+        "No stage hours on {day_text(day)}."
+      } else {
+        "Stage hours on {day_text(day)}: {spans}."
+      }
+
+      expect @run(edit stage, line) == [answer]
+    }
   }
 
   stage = Stage.decode(json.encode(stage))
@@ -499,13 +544,17 @@ fn draw<T: Copy>(edit rng: random.Rng, choices: [T]) -> T {
   rng.choice(choices) else panic("there's always a choice")
 }
 
+fn draw_ticks(edit rng: random.Rng) -> List<Tick> {
+  List.filled_by(2 * rng.below(4), _ => Tick(rng.between(10, 40))).sorted()
+}
+
 // Draws a step as a stage would take it: mostly takes with the planned cast, and checks.
 fn busy_step(edit rng: random.Rng) -> Step {
   (move, person) = (draw(edit rng, MoveName.all), draw(edit rng, Person.all))
   (rating, result) = (draw(edit rng, Rating.all), draw(edit rng, Correction.all))
   people = List.filled_by(rng.between(1, 3), _ => draw(edit rng, Person.all))
   after: Nth? = if rng.chance(0.5) { rng.below(40) } else { none }
-  match rng.below(20) {
+  match rng.below(22) {
     0..=4 => :shoot(move, rating, none, none)
     5 | 6 => :shoot(move, rating, none, after)
     7 => :shoot(move, rating, people, after)
@@ -515,6 +564,7 @@ fn busy_step(edit rng: random.Rng) -> Step {
     15 | 16 => :amend_check(rng.below(40), result, if rng.chance(0.5) { person } else { none })
     17 => if rng.chance(0.3) { :drop(move) } else { :plan(move, people) }
     18 => :leave(person, rng.between(1, 3))
+    19 | 20 => :set_hours(draw(edit rng, [Day.tuesday, :tuesday, :wednesday]), draw_ticks(edit rng))
     else => :set_clock(rng.between(1, 3))
   }
 }

@@ -1,5 +1,6 @@
 // When each command is accepted and what it does to the stage, stated apart from the code that does
 // it. None of this is run. `commands.apply` is proved to meet it.
+import time
 import unicode
 import ./checks { Equipment, Finding }
 import ./commands { Command, Correction, Outcome, Place, RefitReason }
@@ -28,6 +29,7 @@ pub spec fn is_allowed(command: Command, stage: Stage) -> Bool {
     :amend_check(number, _, some(name)) => stage.checks.get(number - 1) is some(check)
       and check.equipment is :markers(_)
       and stage.has_performer(name)
+    :hours(date, times) => are_stage_hours(date, times)
     :cameras(_) | :list(none) | :picks | :checks => true
   }
 }
@@ -59,6 +61,7 @@ pub spec fn is_effect(command: Command, before: Stage, after: Stage, now: Moment
     }
     :amend_check(number, correction, performer) =>
       amends_check(before, after, number, corrected_to(correction), performer)
+    :hours(date, times) => sets_hours(before, after, date, times)
     :list(_) | :show(_) | :picks | :checks => identical(after, before)
   }
 }
@@ -227,5 +230,33 @@ spec fn amends_check(
       amended.equipment is :markers(owner) and is_same_name(owner, name)
     } else {
       amended.equipment == check.equipment
+    }
+}
+
+// The times pair up, the clocks show each of them, and each is later than the last.
+spec fn are_stage_hours(date: time.Date, times: [time.TimeOfDay]) -> Bool {
+  times.size % 2 == 0
+    and (every time_of_day in times { stage_time.to_moment(date, time_of_day) is not none })
+    and every i in 1..times.size {
+      stage_time.to_moment(date, times[i - 1]) is some(earlier)
+        and stage_time.to_moment(date, times[i]) is some(later)
+        and earlier < later
+    }
+}
+
+spec fn sets_hours(before: Stage, after: Stage, date: time.Date, times: [time.TimeOfDay]) -> Bool {
+  identical(after.departures, before.departures)
+    and after.moves == before.moves
+    and after.checks == before.checks
+    and (every other: time.Date {
+      other == date or after.hours.get(other) == before.hours.get(other)
+    })
+    and if after.hours.get(date) is some(stretches) {
+      times.size == 2 * stretches.size and every i, stretch in stretches {
+        stage_time.to_moment(date, times[2 * i]) == stretch.from
+          and stage_time.to_moment(date, times[2 * i + 1]) == stretch.to
+      }
+    } else {
+      times.is_empty()
     }
 }

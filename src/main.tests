@@ -747,3 +747,47 @@ test "planning a move that's finished says so, since it won't be on anyone's lis
     expect retake("move walk Ana") == "walk is planned for Ana.\nwalk is finished, with take 2.\n"
   })
 }
+
+test "a day's hours are set, replaced and cleared" with scenarios {
+  with_stage(() => {
+    expect retake("hours 2099-01-13 11:00 11:45 12:00 13:00")
+      == "Stage hours on Tue 13 Jan 2099: 11:00-11:45, 12:00-13:00.\n"
+    expect retake("hours 2099-01-13 00:00 23:59")
+      == "Stage hours on Tue 13 Jan 2099: 00:00-23:59.\n"
+    for _ in 0..2 {
+      expect retake("hours 2099-01-13") == "No stage hours on Tue 13 Jan 2099.\n"
+    }
+  })
+}
+
+test "hours have to pair up, each later than the last, at times that the clocks show"
+    with scenarios {
+  with_stage(() => {
+    _ = retake("hours 2099-01-13 09:00 17:00")
+    for times in ["09:00", "09:00 12:00 13:00"] {
+      expect_error("hours 2099-01-13 {times}", 1, "give each stretch a start and an end")
+    }
+
+    for times in [
+      "09:00 12:00 11:30 17:00",
+      "09:00 12:00 12:00 17:00",
+      "09:00 09:00",
+      "22:00 02:00",
+    ] {
+      expect_error("hours 2099-01-13 {times}", 1, "each time has to be later than the last")
+    }
+
+    expect_error("hours 2027-09-26 01:00 02:30", 1, "New Zealand's clocks never show that time")
+    expect run_command("hours 2099-01-13 09:00 noon").exit_code == 2
+  })
+}
+
+test "a log that was edited to give a day no stretch, or a backward one, is refused"
+    with scenarios {
+  stretches = each("[]", `[{"from":"2099-01-13T01:00:00Z","to":"2099-01-13T00:00:00Z"}]`)
+  expect_edit_refused(
+    `"hours":{`,
+    `"hours":{"2099-01-13":` + stretches,
+    `"hours.*": needs a stretch, and each time later than the last`,
+  )
+}

@@ -1,4 +1,5 @@
 // The text that the commands print.
+import time
 import unicode
 import ./checks { Check, Equipment, calibration, is_faulty_now }
 import ./moves { Move, Take }
@@ -40,6 +41,15 @@ pub fn logged_take(stage: Stage, index: Size, number: Size) -> Text {
   }
 
   text + standing(stage, index)
+}
+
+pub fn stage_hours(stage: Stage, date: time.Date) -> Text {
+  day = stage_time.show_date(date)
+  stretches = stage.hours.get(date) else return "No stage hours on {day}.\n"
+  spans = stretches.map(
+    stretch => "{stage_time.show_time(stretch.from)}-{stage_time.show_time(stretch.to)}"
+  )
+  "Stage hours on {day}: {spans.join(", ")}.\n"
 }
 
 fn table_text(rows: [List<Text>]) -> Text { unicode.format_table(rows, []) }

@@ -1,8 +1,10 @@
 // All that the stage has logged. Doubt and picks aren't kept here. They're worked out afresh from
 // the takes and the checks, so they can't go stale.
 import json { Json }
+import time
 import unicode
 import ./checks { Check, Equipment, Finding, keeps_checks, keeps_equipment, keeps_findings }
+import ./hours { Hours }
 import ./moves { Move, Rating, keeps_positions, keeps_ratings_and_casts, keeps_takes }
 import ./names {
   Cast, Name, are_distinct, cast_of, find_repeat, is_name, is_named_by, is_same_name,
@@ -12,6 +14,7 @@ pub type Stage {
   pub readonly departures: Map<Text, Moment> = Map(),
   pub readonly moves: List<Move> = [],
   pub readonly checks: List<Check> = [],
+  pub readonly hours: Map<time.Date, Hours> = Map(),
 }
   claim every performer, _ in @departures { is_name(performer) }
   claim every move in @moves { move.fits(@checks) }
@@ -94,6 +97,8 @@ pub type Refusal =
   | performer_for_cameras
   | no_cast
   | no_such_time
+  | unpaired_times
+  | times_out_of_order
 
 // What's wrong with a saved log that has one name for two moves, or for two performers.
 pub type RepeatedName = move(Text) | performer(Text)
@@ -286,4 +291,9 @@ pub fn Stage.amend_check(edit self, number: Int, finding: Finding, performer: Te
   }
 
   @checks[number - 1].finding = finding
+}
+
+// Replaces a day's stage hours, or clears them.
+pub fn Stage.set_hours(edit self, date: time.Date, hours: Hours?) {
+  if hours is some(stretches) { @hours[date] = stretches } else { _ = @hours.swap_remove(date) }
 }

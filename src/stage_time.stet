@@ -20,3 +20,7 @@ pub fn to_moment(date: time.Date, time_of_day: time.TimeOfDay) -> Moment? {
 }
 
 pub fn show(moment: Moment) -> Text { new_zealand().format("%a %-d %b %Y %H:%M", moment) }
+
+pub fn show_date(date: time.Date) -> Text { zone.format("%a %-d %b %Y", date.start_of_day()) }
+
+pub fn show_time(moment: Moment) -> Text { new_zealand().format("%H:%M", moment) }
