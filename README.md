@@ -88,6 +88,7 @@ command removes or renames a performer. So watch for these:
 | `amend MOVE NUMBER RATING [PERFORMER...] [--after N]` | Corrects a take's rating, and its cast or its place if you give one. |
 | `amend-check NUMBER RESULT [PERFORMER]` | Corrects a check to `pass`, `fail`, `routine`, `slipped` or `void`. Name a performer to give them a marker check or a refit. |
 | `hours DATE [FROM TO]...` | Sets that day's stretches of stage time, in order. With no times, it clears the day. |
+| `minutes N [MOVE]` | Sets how long a move takes to shoot, all takes included, from 1 to 600. With no move, it sets that for every move without its own, which starts as 5. |
 | `list [PERFORMER]` | Prints the remaining shots, grouped by cast, earliest departure first. |
 | `show MOVE` | Prints a move's takes, with their calibrations and any doubt. |
 | `picks` | Prints the take to use for each finished move: the best rated that is free of doubt, and the highest numbered of equals. |
@@ -142,7 +143,8 @@ A log that was edited by hand is refused, with exit code 3, and left as it is, i
 - a cast or a check has someone who isn't a performer, spelled exactly as in `departures`;
 - a name is blank or has control characters, or two moves or two performers have names that match;
 - the cameras were refitted;
-- a day in `hours` has no stretch, or a time that isn't later than the last.
+- a day in `hours` has no stretch, or a time that isn't later than the last;
+- a move's minutes, or the usual ones, aren't from 1 to 600.
 
 An edit that leaves the log consistent, such as a changed rating or a deleted last take, can't be
 noticed, and a deleted take's number is given out again. Never delete a check from the file, since

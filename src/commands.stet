@@ -4,7 +4,7 @@ import time
 import ./checks { Equipment, Finding, keeps_checks, keeps_equipment, keeps_findings }
 import ./effects { is_allowed, is_effect }
 import ./hours { hours_of }
-import ./moves { Rating }
+import ./moves { Minutes, Rating }
 import ./names { Name }
 import ./report
 import ./stage { Refusal, Stage, amends_no_take, keeps_moves, keeps_places }
@@ -28,6 +28,8 @@ pub type Command =
   | amend_check(number: Size, result: Correction, performer: Text?)
   // set a day's stretches of stage time, as FROM TO FROM TO ..., or clear the day with no times
   | hours(date: time.Date, times: List<time.TimeOfDay>)
+  // set how long a move takes to shoot, or with no move, how long the usual one takes
+  | minutes(n: Number, move: Text?)
   | list(performer: Text?)  // print the shots that remain, for everyone or for one performer
   | show(move: Text)        // print a move's takes, with their calibrations and any doubt
   | picks                   // print the take to use for each finished move
@@ -68,7 +70,7 @@ pub fn Command.changes_stage(self) -> Bool {
     :performer(_, _, _) | :move(_, _) | :drop(_) => true
     :log_take(_, _, _, _) | :amend(_, _, _, _, _) => true
     :cameras(_) | :markers(_, _) | :refit(_, _) | :amend_check(_, _, _) => true
-    :hours(_, _) => true
+    :hours(_, _) | :minutes(_, _) => true
     :list(_) | :show(_) | :picks | :checks => false
   }
 }
@@ -138,12 +140,21 @@ pub fn apply(edit stage: Stage, command: Command, now: Moment) -> Text {
       stage.set_hours(date, hours_of(date, times))
       report.stage_hours(stage, date)
     }
+    :minutes(typed, move) => {
+      minutes = read_minutes(typed) else fail Refusal.minutes_out_of_range(typed)
+      index = move.map(name => stage.move_index(name))
+      stage.set_minutes(index, minutes)
+      what = if index is some(at) { stage.moves[at].name } else { "The usual move" }
+      "{what} takes {minutes} min.\n"
+    }
     :list(performer) => report.shot_list(stage, performer.map(name => stage.performer(name)), now)
     :show(move) => report.move_history(stage, stage.move_index(move))
     :picks => report.picks(stage)
     :checks => report.check_history(stage)
   }
 }
+
+fn read_minutes(typed: Str) -> Minutes? { Minutes.of(try typed.to_int()) }
 
 fn log_check(edit stage: Stage, equipment: Equipment, finding: Finding, now: Moment) -> Text {
   proved require stage.can_log(equipment, finding)
@@ -168,5 +179,6 @@ pub fn explain(refusal: Refusal) -> Text {
     :no_such_time => "New Zealand's clocks never show that time"
     :unpaired_times => "give each stretch a start and an end"
     :times_out_of_order => "each time has to be later than the last"
+    :minutes_out_of_range(typed) => "a move takes from 1 to 600 whole minutes, not {typed}"
   }
 }

@@ -16,6 +16,9 @@ type Nth = Int where 0 <= it < 40
 // A time of day in fives of minutes, from before the clock's first hour until after its last.
 type Tick = Int where 10 <= it <= 40
 
+// How long a move takes. It's refused if it's 0.
+type Length = Int where 0 <= it <= 60
+
 // The clock and the departures stay on the first of these days.
 type Day = tuesday | wednesday
 
@@ -34,6 +37,7 @@ type Step =
   | check(Person?, Correction)
   | amend_check(Nth, Correction, given_to: Person?)
   | set_hours(Day, List<Tick>)
+  | set_minutes(Length, MoveName?)
 
 fn members(people: [Person]) -> List<Person> { Person.all.filter(person => people.has(person)) }
 
@@ -129,6 +133,8 @@ type Model {
   checks: List<ModelCheck> = [],
   events: List<Event> = [],  // in the order in which they happened, whenever they were logged
   stretches: List<(Int, Int)> = [],
+  minutes: Map<MoveName, Int> = Map(),
+  usual_minutes: Int = 5,
 }
 
 // Chooses a number for `--after`. It may be one more than there are checks.
@@ -488,6 +494,16 @@ fn Model.follow(edit self, edit stage: Stage, step: Step) {
 
       expect @run(edit stage, line) == [answer]
     }
+    :set_minutes(length, move) => {
+      line = "minutes {length} {move?.name.upper_ascii() else ""}"
+      if length == 0 {
+        expect @run(edit stage, line) fails Refusal.minutes_out_of_range(_)
+        return
+      }
+
+      if move is some(named) { @minutes[named] = length } else { @usual_minutes = length }
+      expect @run(edit stage, line) == ["{move?.name else "The usual move"} takes {length} min."]
+    }
   }
 
   stage = Stage.decode(json.encode(stage))
@@ -554,7 +570,7 @@ fn busy_step(edit rng: random.Rng) -> Step {
   (rating, result) = (draw(edit rng, Rating.all), draw(edit rng, Correction.all))
   people = List.filled_by(rng.between(1, 3), _ => draw(edit rng, Person.all))
   after: Nth? = if rng.chance(0.5) { rng.below(40) } else { none }
-  match rng.below(22) {
+  match rng.below(24) {
     0..=4 => :shoot(move, rating, none, none)
     5 | 6 => :shoot(move, rating, none, after)
     7 => :shoot(move, rating, people, after)
@@ -565,6 +581,7 @@ fn busy_step(edit rng: random.Rng) -> Step {
     17 => if rng.chance(0.3) { :drop(move) } else { :plan(move, people) }
     18 => :leave(person, rng.between(1, 3))
     19 | 20 => :set_hours(draw(edit rng, [Day.tuesday, :tuesday, :wednesday]), draw_ticks(edit rng))
+    21 | 22 => :set_minutes(5 * rng.between(1, 12), if rng.chance(0.7) { move } else { none })
     else => :set_clock(rng.between(1, 3))
   }
 }

@@ -30,6 +30,11 @@ pub spec fn is_allowed(command: Command, stage: Stage) -> Bool {
       and check.equipment is :markers(_)
       and stage.has_performer(name)
     :hours(date, times) => are_stage_hours(date, times)
+    :minutes(typed, name) => typed.to_int() is some(minutes)
+      and 1 <= minutes <= 600
+      and if name is some(named) {
+        any move in stage.moves { is_same_name(move.name, named) }
+      }
     :cameras(_) | :list(none) | :picks | :checks => true
   }
 }
@@ -62,6 +67,10 @@ pub spec fn is_effect(command: Command, before: Stage, after: Stage, now: Moment
     :amend_check(number, correction, performer) =>
       amends_check(before, after, number, corrected_to(correction), performer)
     :hours(date, times) => sets_hours(before, after, date, times)
+    :minutes(typed, none) => typed.to_int() == after.usual_minutes and keeps_log(before, after)
+    :minutes(typed, some(name)) => any index, was in before.moves {
+      is_same_name(was.name, name) and times_move(before, after, index, typed)
+    }
     :list(_) | :show(_) | :picks | :checks => identical(after, before)
   }
 }
@@ -244,10 +253,14 @@ spec fn are_stage_hours(date: time.Date, times: [time.TimeOfDay]) -> Bool {
     }
 }
 
-spec fn sets_hours(before: Stage, after: Stage, date: time.Date, times: [time.TimeOfDay]) -> Bool {
+spec fn keeps_log(before: Stage, after: Stage) -> Bool {
   identical(after.departures, before.departures)
     and after.moves == before.moves
     and after.checks == before.checks
+}
+
+spec fn sets_hours(before: Stage, after: Stage, date: time.Date, times: [time.TimeOfDay]) -> Bool {
+  keeps_log(before, after)
     and (every other: time.Date {
       other == date or after.hours.get(other) == before.hours.get(other)
     })
@@ -259,4 +272,15 @@ spec fn sets_hours(before: Stage, after: Stage, date: time.Date, times: [time.Ti
     } else {
       times.is_empty()
     }
+}
+
+spec fn times_move(before: Stage, after: Stage, index: Int, typed: Str) -> Bool {
+  changes_only_move(before, after, index)
+    and before.moves.get(index) is some(was)
+    and after.moves.get(index) is some(move)
+    and move.minutes is some(minutes)
+    and typed.to_int() == minutes
+    and move.cast == was.cast
+    and move.takes == was.takes
+    and move.is_dropped == was.is_dropped
 }

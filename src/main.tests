@@ -791,3 +791,31 @@ test "a log that was edited to give a day no stretch, or a backward one, is refu
     `"hours.*": needs a stretch, and each time later than the last`,
   )
 }
+
+test "a move takes from 1 to 600 minutes, even if it's dropped" with scenarios {
+  with_stage(() => {
+    _ = retake("drop duel")
+    expect retake("minutes 600 Duel") == "duel takes 600 min.\n"
+    expect retake("minutes 1") == "The usual move takes 1 min.\n"
+    for number in ["0", "601", "-5", "1.5", "99999999999999999999"] {
+      for move in ["", "walk"] {
+        expect_error(
+          "minutes {number} {move}",
+          1,
+          "a move takes from 1 to 600 whole minutes, not {number}",
+        )
+      }
+    }
+
+    expect_error("minutes 5 wlak", 1, "no move is called wlak. Add one with `retake move`")
+    expect run_command("minutes walk 5").exit_code == 2
+  })
+}
+
+test "a log that was edited to give a move no time is refused" with scenarios {
+  expect_edit_refused(
+    `"name":"duel"`,
+    `"name":"duel","minutes":0`,
+    `"moves[2].minutes": must be 1 to 600`,
+  )
+}

@@ -14,11 +14,15 @@ pub table Rating | is_approved: Bool | rank: Int {
 // calibration that it was shot under. `at` is when it was logged, which may be much later.
 pub data Take { number: Size, rating: Rating, cast: Cast, position: Size, at: Moment }
 
+// How long a move takes to shoot, with all of its takes.
+pub type Minutes = Int where 1 <= it <= 600
+
 pub type Move {
   pub readonly name: Name,
   pub cast: Cast,  // A take has its own cast too, since there may be a stand-in.
   pub readonly takes: List<Take> = [],
   pub is_dropped: Bool = false,  // It's no longer wanted, but its take numbers stay used.
+  pub minutes: Minutes? = none,  // With none, it takes the stage's usual time.
 }
   claim every index, recorded in @takes { recorded.number == index + 1 }
 

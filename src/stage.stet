@@ -5,7 +5,7 @@ import time
 import unicode
 import ./checks { Check, Equipment, Finding, keeps_checks, keeps_equipment, keeps_findings }
 import ./hours { Hours }
-import ./moves { Move, Rating, keeps_positions, keeps_ratings_and_casts, keeps_takes }
+import ./moves { Minutes, Move, Rating, keeps_positions, keeps_ratings_and_casts, keeps_takes }
 import ./names {
   Cast, Name, are_distinct, cast_of, find_repeat, is_name, is_named_by, is_same_name,
 }
@@ -15,6 +15,7 @@ pub type Stage {
   pub readonly moves: List<Move> = [],
   pub readonly checks: List<Check> = [],
   pub readonly hours: Map<time.Date, Hours> = Map(),
+  pub readonly usual_minutes: Minutes = 5,
 }
   claim every performer, _ in @departures { is_name(performer) }
   claim every move in @moves { move.fits(@checks) }
@@ -99,6 +100,7 @@ pub type Refusal =
   | no_such_time
   | unpaired_times
   | times_out_of_order
+  | minutes_out_of_range(Text)
 
 // What's wrong with a saved log that has one name for two moves, or for two performers.
 pub type RepeatedName = move(Text) | performer(Text)
@@ -296,4 +298,11 @@ pub fn Stage.amend_check(edit self, number: Int, finding: Finding, performer: Te
 // Replaces a day's stage hours, or clears them.
 pub fn Stage.set_hours(edit self, date: time.Date, hours: Hours?) {
   if hours is some(stretches) { @hours[date] = stretches } else { _ = @hours.swap_remove(date) }
+}
+
+// Sets how long the move at `index` takes, or with none, every move that has no time of its own.
+pub fn Stage.set_minutes(edit self, index: Size?, minutes: Minutes) {
+  require index is not some(at) or at < @moves.size
+
+  if index is some(at) { @moves[at].minutes = minutes } else { @usual_minutes = minutes }
 }
