@@ -89,6 +89,7 @@ command removes or renames a performer. So watch for these:
 | `amend-check NUMBER RESULT [PERFORMER]` | Corrects a check to `pass`, `fail`, `routine`, `slipped` or `void`. Name a performer to give them a marker check or a refit. |
 | `hours DATE [FROM TO]...` | Sets that day's stretches of stage time, in order. With no times, it clears the day. |
 | `minutes N [MOVE]` | Sets how long a move takes to shoot, all takes included, from 1 to 600. With no move, it sets that for every move without its own, which starts as 5. |
+| `arrives NAME DATE TIME` | Sets when a performer arrives. Anyone without an arrival is here from the start. |
 | `list [PERFORMER]` | Prints the remaining shots, grouped by cast, earliest departure first. |
 | `show MOVE` | Prints a move's takes, with their calibrations and any doubt. |
 | `picks` | Prints the take to use for each finished move: the best rated that is free of doubt, and the highest numbered of equals. |
@@ -140,7 +141,7 @@ What is worked out from the log, going by each take's place, however late it was
 A log that was edited by hand is refused, with exit code 3, and left as it is, if:
 
 - a move's takes aren't numbered 1, 2, 3 and so on, or a take comes after more checks than there are;
-- a cast or a check has someone who isn't a performer, spelled exactly as in `departures`;
+- a cast, a check or an arrival has someone who isn't a performer, spelled exactly as in `departures`;
 - a name is blank or has control characters, or two moves or two performers have names that match;
 - the cameras were refitted;
 - a day in `hours` has no stretch, or a time that isn't later than the last;

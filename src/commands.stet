@@ -30,6 +30,8 @@ pub type Command =
   | hours(date: time.Date, times: List<time.TimeOfDay>)
   // set how long a move takes to shoot, or with no move, how long the usual one takes
   | minutes(n: Number, move: Text?)
+  // set when a performer arrives, if they aren't here from the start
+  | arrives(name: Text, date: time.Date, time: time.TimeOfDay)
   | list(performer: Text?)  // print the shots that remain, for everyone or for one performer
   | show(move: Text)        // print a move's takes, with their calibrations and any doubt
   | picks                   // print the take to use for each finished move
@@ -70,7 +72,7 @@ pub fn Command.changes_stage(self) -> Bool {
     :performer(_, _, _) | :move(_, _) | :drop(_) => true
     :log_take(_, _, _, _) | :amend(_, _, _, _, _) => true
     :cameras(_) | :markers(_, _) | :refit(_, _) | :amend_check(_, _, _) => true
-    :hours(_, _) | :minutes(_, _) => true
+    :hours(_, _) | :minutes(_, _) | :arrives(_, _, _) => true
     :list(_) | :show(_) | :picks | :checks => false
   }
 }
@@ -146,6 +148,11 @@ pub fn apply(edit stage: Stage, command: Command, now: Moment) -> Text {
       stage.set_minutes(index, minutes)
       what = if index is some(at) { stage.moves[at].name } else { "The usual move" }
       "{what} takes {minutes} min.\n"
+    }
+    :arrives(name, date, time_of_day) => {
+      arrives = stage_time.to_moment(date, time_of_day) else fail Refusal.no_such_time
+      performer = stage.set_arrival(name, arrives)
+      "{performer} arrives {stage_time.show(arrives)}.\n"
     }
     :list(performer) => report.shot_list(stage, performer.map(name => stage.performer(name)), now)
     :show(move) => report.move_history(stage, stage.move_index(move))

@@ -38,6 +38,7 @@ type Step =
   | amend_check(Nth, Correction, given_to: Person?)
   | set_hours(Day, List<Tick>)
   | set_minutes(Length, MoveName?)
+  | arrive(Person, Tick)
 
 fn members(people: [Person]) -> List<Person> { Person.all.filter(person => people.has(person)) }
 
@@ -69,6 +70,8 @@ fn day_text(day: Day) -> Text {
 }
 
 fn typed_day(day: Day) -> Text { "2027-01-{12 + Int(day)}" }
+
+fn moment_text(minute: Int) -> Text { "{day_text(Day.all[minute / 1440])} {time_text(minute)}" }
 
 fn moves_text(count: Int) -> Text {
   if count == 1 { "1 move" } else { "{count} moves" }
@@ -135,6 +138,7 @@ type Model {
   stretches: List<(Int, Int)> = [],
   minutes: Map<MoveName, Int> = Map(),
   usual_minutes: Int = 5,
+  arrivals: Map<Person, Int> = Map(),
 }
 
 // Chooses a number for `--after`. It may be one more than there are checks.
@@ -504,6 +508,12 @@ fn Model.follow(edit self, edit stage: Stage, step: Step) {
       if move is some(named) { @minutes[named] = length } else { @usual_minutes = length }
       expect @run(edit stage, line) == ["{move?.name else "The usual move"} takes {length} min."]
     }
+    :arrive(person, tick) => {
+      minute = minute_of(:tuesday, tick)
+      @arrivals[person] = minute
+      expect @run(edit stage, "arrives {typed([person])} 2027-01-12 {time_text(minute)}")
+        == ["{person.name} arrives {moment_text(minute)}."]
+    }
   }
 
   stage = Stage.decode(json.encode(stage))
@@ -570,7 +580,7 @@ fn busy_step(edit rng: random.Rng) -> Step {
   (rating, result) = (draw(edit rng, Rating.all), draw(edit rng, Correction.all))
   people = List.filled_by(rng.between(1, 3), _ => draw(edit rng, Person.all))
   after: Nth? = if rng.chance(0.5) { rng.below(40) } else { none }
-  match rng.below(24) {
+  match rng.below(25) {
     0..=4 => :shoot(move, rating, none, none)
     5 | 6 => :shoot(move, rating, none, after)
     7 => :shoot(move, rating, people, after)
@@ -582,6 +592,7 @@ fn busy_step(edit rng: random.Rng) -> Step {
     18 => :leave(person, rng.between(1, 3))
     19 | 20 => :set_hours(draw(edit rng, [Day.tuesday, :tuesday, :wednesday]), draw_ticks(edit rng))
     21 | 22 => :set_minutes(5 * rng.between(1, 12), if rng.chance(0.7) { move } else { none })
+    23 => :arrive(person, rng.between(10, 40))
     else => :set_clock(rng.between(1, 3))
   }
 }

@@ -35,6 +35,8 @@ pub spec fn is_allowed(command: Command, stage: Stage) -> Bool {
       and if name is some(named) {
         any move in stage.moves { is_same_name(move.name, named) }
       }
+    :arrives(name, date, time_of_day) =>
+      stage.has_performer(name) and stage_time.to_moment(date, time_of_day) is not none
     :cameras(_) | :list(none) | :picks | :checks => true
   }
 }
@@ -71,6 +73,8 @@ pub spec fn is_effect(command: Command, before: Stage, after: Stage, now: Moment
     :minutes(typed, some(name)) => any index, was in before.moves {
       is_same_name(was.name, name) and times_move(before, after, index, typed)
     }
+    :arrives(name, date, time_of_day) => stage_time.to_moment(date, time_of_day) is some(arrives)
+      and sets_arrival(before, after, name, arrives)
     :list(_) | :show(_) | :picks | :checks => identical(after, before)
   }
 }
@@ -283,4 +287,12 @@ spec fn times_move(before: Stage, after: Stage, index: Int, typed: Str) -> Bool 
     and move.cast == was.cast
     and move.takes == was.takes
     and move.is_dropped == was.is_dropped
+}
+
+spec fn sets_arrival(before: Stage, after: Stage, name: Str, arrives: Moment) -> Bool {
+  keeps_log(before, after) and any performer, arrival in after.arrivals {
+    is_same_name(performer, name) and arrival == arrives and every other: Text {
+      other == performer or after.arrivals.get(other) == before.arrivals.get(other)
+    }
+  }
 }

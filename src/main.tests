@@ -819,3 +819,29 @@ test "a log that was edited to give a move no time is refused" with scenarios {
     `"moves[2].minutes": must be 1 to 600`,
   )
 }
+
+test "a known performer may arrive at any time that the clocks show" with scenarios {
+  with_stage(() => {
+    expect retake("arrives tama 2099-01-13 11:10") == "Tama arrives Tue 13 Jan 2099 11:10.\n"
+    expect retake("arrives Tama 2099-01-15 09:00") == "Tama arrives Thu 15 Jan 2099 09:00.\n"
+    expect_error(
+      "arrives Anna 2099-01-13 11:10",
+      1,
+      "no performer is called Anna. Add one with `retake performer`",
+    )
+    expect_error("arrives Ana 2027-09-26 02:30", 1, "New Zealand's clocks never show that time")
+  })
+}
+
+test "a log that was edited to misspell who arrives is refused" with scenarios {
+  expect_edit_refused(
+    `"arrivals":{`,
+    `"arrivals":{"ana":"2099-01-01T00:00:00Z"`,
+    `breaks a rule on "departures" and "arrivals"`,
+  )
+}
+
+test "whatever fails, a setting is saved whole or not at all" with scenarios {
+  command = each("hours 2099-01-13 09:00 12:00", "minutes 30 duel", "arrives Tama 2099-01-13 11:10")
+  with_stage(() => check_all_or_nothing(command, reads: ["list"]))
+}

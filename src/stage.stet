@@ -16,6 +16,7 @@ pub type Stage {
   pub readonly checks: List<Check> = [],
   pub readonly hours: Map<time.Date, Hours> = Map(),
   pub readonly usual_minutes: Minutes = 5,
+  pub readonly arrivals: Map<Text, Moment> = Map(),  // Anyone else is here from the start.
 }
   claim every performer, _ in @departures { is_name(performer) }
   claim every move in @moves { move.fits(@checks) }
@@ -29,6 +30,9 @@ pub type Stage {
   claim every check in @checks {
     if check.equipment is :markers(performer) { @departures.has(performer) }
   }
+
+  // An arrival under another spelling would have someone scheduled before they came.
+  claim every performer, _ in @arrivals { @departures.has(performer) }
 
   // A refit counts as a good check, so one of the cameras would hide their faults.
   claim every check in @checks {
@@ -305,4 +309,11 @@ pub fn Stage.set_minutes(edit self, index: Size?, minutes: Minutes) {
   require index is not some(at) or at < @moves.size
 
   if index is some(at) { @moves[at].minutes = minutes } else { @usual_minutes = minutes }
+}
+
+// Sets when a performer arrives. Returns the name as it was first written.
+pub fn Stage.set_arrival(edit self, typed: Str, arrives: Moment) -> Text {
+  performer = @performer(typed)
+  @arrivals[performer] = arrives
+  performer
 }
