@@ -91,6 +91,7 @@ command removes or renames a performer. So watch for these:
 | `minutes N [MOVE]` | Sets how long a move takes to shoot, all takes included, from 1 to 600. With no move, it sets that for every move without its own, which starts as 5. |
 | `arrives NAME DATE TIME` | Sets when a performer arrives. Anyone without an arrival is here from the start. |
 | `list [PERFORMER]` | Prints the remaining shots, grouped by cast, earliest departure first. |
+| `schedule [DATE TIME]` | Prints a timetable for the remaining shots, and those that won't fit, from now or as if it were the given time. |
 | `show MOVE` | Prints a move's takes, with their calibrations and any doubt. |
 | `picks` | Prints the take to use for each finished move: the best rated that is free of doubt, and the highest numbered of equals. |
 | `checks` | Prints every check and refit, with its number. |

@@ -33,9 +33,11 @@ pub type Command =
   // set when a performer arrives, if they aren't here from the start
   | arrives(name: Text, date: time.Date, time: time.TimeOfDay)
   | list(performer: Text?)  // print the shots that remain, for everyone or for one performer
-  | show(move: Text)        // print a move's takes, with their calibrations and any doubt
-  | picks                   // print the take to use for each finished move
-  | checks                  // print every check and refit
+  // print a timetable for the shots that remain, from now or as if it were this date and time
+  | schedule(Start)
+  | show(move: Text)  // print a move's takes, with their calibrations and any doubt
+  | picks             // print the take to use for each finished move
+  | checks            // print every check and refit
 
 pub Command is cli.Cli { log_take as "take" }
 
@@ -44,6 +46,11 @@ pub data Place {
 }
 
 pub Place is cli.Cli { after as "--after N" }
+
+pub data Start { date: time.Date?, time: time.TimeOfDay? }
+  where (date is none) == (time is none), "give both a date and a time, or neither"
+
+pub Start is cli.Cli { date as "DATE", time as "TIME" }
 
 // It's kept as it was typed, so that one that no Int can hold is refused by name like any other.
 type Number = Text where it.to_float() is not none, "has to be a number"
@@ -73,7 +80,7 @@ pub fn Command.changes_stage(self) -> Bool {
     :log_take(_, _, _, _) | :amend(_, _, _, _, _) => true
     :cameras(_) | :markers(_, _) | :refit(_, _) | :amend_check(_, _, _) => true
     :hours(_, _) | :minutes(_, _) | :arrives(_, _, _) => true
-    :list(_) | :show(_) | :picks | :checks => false
+    :list(_) | :schedule(_) | :show(_) | :picks | :checks => false
   }
 }
 
@@ -155,10 +162,19 @@ pub fn apply(edit stage: Stage, command: Command, now: Moment) -> Text {
       "{performer} arrives {stage_time.show(arrives)}.\n"
     }
     :list(performer) => report.shot_list(stage, performer.map(name => stage.performer(name)), now)
+    :schedule(start) => {
+      if stage.hours.is_empty() { fail Refusal.no_stage_hours }
+      report.timetable(stage, start.moment(now))
+    }
     :show(move) => report.move_history(stage, stage.move_index(move))
     :picks => report.picks(stage)
     :checks => report.check_history(stage)
   }
+}
+
+fn Start.moment(self, now: Moment) -> Moment {
+  (some(date), some(time_of_day)) = (@date, @time) else return now
+  stage_time.to_moment(date, time_of_day) else fail Refusal.no_such_time
 }
 
 fn read_minutes(typed: Str) -> Minutes? { Minutes.of(try typed.to_int()) }
@@ -187,5 +203,6 @@ pub fn explain(refusal: Refusal) -> Text {
     :unpaired_times => "give each stretch a start and an end"
     :times_out_of_order => "each time has to be later than the last"
     :minutes_out_of_range(typed) => "a move takes from 1 to 600 whole minutes, not {typed}"
+    :no_stage_hours => "no day has stage hours. Set them with `retake hours`"
   }
 }

@@ -219,17 +219,18 @@ fn Model.heading(self, cast: [Person], deadline: Int) -> Text {
   "{names(cast, " + ")} ({who}{verb} {clock_text(deadline)})"
 }
 
+fn Model.deadline(self, move: MoveName) -> Int {
+  @casts[move].map(person => @hours[person]).sorted()[0]
+}
+
+fn Model.in_order(self, moves: [MoveName]) -> List<MoveName> {
+  moves.sorted_by(move => (@deadline(move), @casts[move].map(person => Int(person)), Int(move)))
+}
+
 // Lists these unfinished moves under their casts.
 fn Model.shot_lines(self, moves: [MoveName]) -> List<Text> {
-  var left = List<(Int, List<Text>, Int)>()
-  for move in moves {
-    deadline = @casts[move].map(person => @hours[person]).sorted()[0]
-    left.push((deadline, @casts[move].map(person => "{person.name}"), Int(move)))
-  }
-
   var lines = List<Text>()
-  for (deadline, _, index) in left.sorted() {
-    move = MoveName.all[index]
+  for move in @in_order(moves) {
     takes = @takes_of(move)
     lost = takes.filter(shot => shot.rating is not :reject and not shot.faults.is_empty())
     reason = match (takes.size, lost.size) {
@@ -238,7 +239,7 @@ fn Model.shot_lines(self, moves: [MoveName]) -> List<Text> {
       else => "RESHOOT: doubt on {numbers_text(lost)}"
     }
 
-    lines.push_unique(@heading(@casts[move], deadline))
+    lines.push_unique(@heading(@casts[move], @deadline(move)))
     lines.push("{move.name} next take {takes.size + 1} {reason}")
   }
 
@@ -270,6 +271,41 @@ fn Model.list(self, performer: Person?) -> List<Text> {
   count = if left.is_empty() { "Nothing is" } else { moves_text(left.size) }
   scope = if performer is some(who) { " with {who.name}" } else { "" }
   @shot_lines(left) + ["{count} left to shoot{scope}."] + @reminder(performer)
+}
+
+fn Model.length(self, move: MoveName) -> Int { @minutes.get(move) else @usual_minutes }
+
+fn Model.can_shoot(self, move: MoveName, minute: Int) -> Bool {
+  end = minute + @length(move)
+  @stretches.any(((from, to)) => from <= minute and end <= to)
+    and @casts[move].all(
+      person => (@arrivals.get(person) else 0) <= minute and end <= @hours[person] * 60
+    )
+}
+
+// Tries each minute until the last departure, where the code skips to the next that could matter.
+// Returns the rows of the timetable, and the moves that were never placed.
+fn Model.place_moves(self, start: Int) -> (List<Text>, List<MoveName>) {
+  var waiting = @in_order(@wanted(none).filter(move => @pick(move) is none))
+  var rows = List<Text>(), free = start
+  for minute in start..3 * 60 {
+    if minute < free { continue }
+    move = waiting.remove(waiting.find_where(next => @can_shoot(next, minute)) else continue)
+    rows.push("{moment_text(minute)} {move.name} {@length(move)} min {names(@casts[move], " + ")}")
+    free = minute + @length(move)
+  }
+
+  (rows, waiting)
+}
+
+fn Model.schedule(self, start: Int) -> List<Text> {
+  then = Model { ..self, clock: start / 60 }
+  (rows, misfits) = @place_moves(start)
+  var lines = rows
+  if not misfits.is_empty() { lines += ["These WON'T FIT:"] + then.shot_lines(misfits) }
+  left = rows.size + misfits.size
+  count = if left == 0 { "Nothing is" } else { moves_text(left) }
+  lines + ["{count} left to shoot."] + then.reminder(none)
 }
 
 fn Model.picks(self) -> List<Text> {
@@ -541,6 +577,13 @@ fn Model.expect_views(self, edit stage: Stage) {
   expect @run(edit stage, "list") == @list(none)
   for person in Person.all {
     expect @run(edit stage, "list {typed([person])}") == @list(person)
+  }
+
+  if @stretches.is_empty() {
+    expect @run(edit stage, "schedule") fails Refusal.no_stage_hours
+  } else {
+    expect @run(edit stage, "schedule") == @schedule(@clock * 60)
+    expect @run(edit stage, "schedule 2027-01-12 01:07") == @schedule(67)
   }
 }
 

@@ -37,6 +37,10 @@ pub spec fn is_allowed(command: Command, stage: Stage) -> Bool {
       }
     :arrives(name, date, time_of_day) =>
       stage.has_performer(name) and stage_time.to_moment(date, time_of_day) is not none
+    :schedule(start) => not stage.hours.is_empty()
+      and if start.date is some(date) and start.time is some(time_of_day) {
+        stage_time.to_moment(date, time_of_day) is not none
+      }
     :cameras(_) | :list(none) | :picks | :checks => true
   }
 }
@@ -75,7 +79,7 @@ pub spec fn is_effect(command: Command, before: Stage, after: Stage, now: Moment
     }
     :arrives(name, date, time_of_day) => stage_time.to_moment(date, time_of_day) is some(arrives)
       and sets_arrival(before, after, name, arrives)
-    :list(_) | :show(_) | :picks | :checks => identical(after, before)
+    :list(_) | :schedule(_) | :show(_) | :picks | :checks => identical(after, before)
   }
 }
 

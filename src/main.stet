@@ -35,7 +35,9 @@ fn load(saved: [u8]?, command: Command) -> Stage {
 fn run(log: Path, command: Command) -> Text {
   claim before io.update(path: path) { command.changes_stage() and path == log }
   claim if succeeds and command.changes_stage() { io.update returned _ }
-  claim if command is :list(_) | :show(_) | :picks | :checks { io.update never called }
+  claim if command is :list(_) | :schedule(_) | :show(_) | :picks | :checks {
+    io.update never called
+  }
 
   now = Clock.now()
   if not command.changes_stage() {

@@ -843,5 +843,75 @@ test "a log that was edited to misspell who arrives is refused" with scenarios {
 
 test "whatever fails, a setting is saved whole or not at all" with scenarios {
   command = each("hours 2099-01-13 09:00 12:00", "minutes 30 duel", "arrives Tama 2099-01-13 11:10")
-  with_stage(() => check_all_or_nothing(command, reads: ["list"]))
+  with_stage(() => {
+    _ = retake("hours 2099-01-13 10:00 13:00")
+    check_all_or_nothing(command, reads: ["schedule"])
+  })
+}
+
+// Tama has finished three moves, which no check has vouched for. It was saved before there were
+// stage hours.
+const tight_day_log = `
+  {
+    "departures": { "Ana": "2099-01-15T04:00:00.000Z", "Tama": "2099-01-12T23:30:00.000Z" },
+    "moves": [
+      { "name": "walk", "cast": ["Ana"], "is_dropped": false, "takes": [] },
+      { "name": "idle", "cast": ["Ana"], "is_dropped": false, "takes": [] },
+      { "name": "jump", "cast": ["Ana"], "is_dropped": false, "takes": [] },
+      { "name": "duel", "cast": ["Ana", "Tama"], "is_dropped": false, "takes": [] },
+      { "name": "fall", "cast": ["Tama"], "is_dropped": false, "takes": [] },
+      { "name": "roll", "cast": ["Tama"], "is_dropped": true, "takes": [] },
+      { "name": "run", "cast": ["Tama"], "is_dropped": false, "takes": [
+        { "number": 1, "rating": "best", "cast": ["Tama"], "position": 0, "at": "2027-01-06T21:00:00.000Z" }
+      ] },
+      { "name": "skip", "cast": ["Tama"], "is_dropped": false, "takes": [
+        { "number": 1, "rating": "best", "cast": ["Tama"], "position": 0, "at": "2027-01-06T21:00:00.000Z" }
+      ] },
+      { "name": "hop", "cast": ["Tama"], "is_dropped": false, "takes": [
+        { "number": 1, "rating": "best", "cast": ["Tama"], "position": 0, "at": "2027-01-06T21:00:00.000Z" }
+      ] }
+    ],
+    "checks": []
+  }
+  `
+
+fn with_tight_day(scene: fn()) {
+  with_log(tight_day_log, () => {
+    _ = retake("hours 2099-01-13 11:00 11:45 12:00 13:00")
+    expect retake("minutes 30 Duel") == "duel takes 30 min.\n"
+    expect retake("minutes 10") == "The usual move takes 10 min.\n"
+    _ = retake("arrives tama 2099-01-13 11:10")
+    scene()
+  })
+}
+
+test "the schedule starts the first move on the list that can be shot" with scenarios {
+  with_tight_day(() => {
+    saved = read_file("retake.json")
+    expect retake("schedule") == """
+      Tue 13 Jan 2099 11:00  walk  10 min  Ana
+      Tue 13 Jan 2099 11:10  duel  30 min  Ana + Tama
+      Tue 13 Jan 2099 12:00  fall  10 min  Tama
+      Tue 13 Jan 2099 12:10  idle  10 min  Ana
+      Tue 13 Jan 2099 12:20  jump  10 min  Ana
+
+      5 moves left to shoot.
+
+      Check these before anyone leaves, since a fault could still reopen finished moves:
+        the cameras     3 moves
+        Tama's markers  3 moves
+
+      """
+    expect read_file("retake.json") == saved
+  })
+}
+
+test "the schedule needs stage hours, and a whole time that the clocks show" with scenarios {
+  with_stage(() => {
+    _ = retake("hours 2099-01-13 09:00 17:00")
+    expect_error("schedule 2027-09-26 02:30", 1, "New Zealand's clocks never show that time")
+    expect run_command("schedule 2099-01-13").exit_code == 2
+    _ = retake("hours 2099-01-13")
+    expect_error("schedule", 1, "no day has stage hours. Set them with `retake hours`")
+  })
 }

@@ -4,6 +4,7 @@ import unicode
 import ./checks { Check, Equipment, calibration, is_faulty_now }
 import ./moves { Move, Take }
 import ./names { Cast }
+import ./schedule { minutes_of }
 import ./shots { Group }
 import ./stage { Stage }
 import ./stage_time
@@ -99,6 +100,13 @@ fn groups_text(stage: Stage, groups: [Group], now: Moment) -> Text {
   groups.map(group => "{group_text(stage, group, now)}\n").join("")
 }
 
+// Leaves out every other move, and any cast that then has none.
+fn only_moves(take groups: List<Group>, kept: Set<Size>) -> List<Group> {
+  for edit group in groups { group.moves.retain(index => kept.has(index)) }
+  groups.retain(group => not group.moves.is_empty())
+  groups
+}
+
 fn total_left(groups: [Group]) -> Text {
   count = groups.sum(group => group.moves.size)
   if count == 0 {
@@ -130,6 +138,24 @@ pub fn shot_list(stage: Stage, performer: Text?, now: Moment) -> Text {
 
   "{groups_text(stage, groups, now)}{total_left(groups)}{scope}.\n"
     + check_reminder(stage, performer, now)
+}
+
+// Says when each remaining move is to be shot, and lists those that won't fit.
+pub fn timetable(stage: Stage, now: Moment) -> Text {
+  (groups, planned) = (shots.remaining(stage), schedule.plan(stage, now))
+  rows: List<List<Text>> = planned.slots.map(slot => [
+    stage_time.show(slot.start),
+    stage.moves[slot.move].name,
+    "{minutes_of(stage, slot.move)} min",
+    cast_text(stage.moves[slot.move].cast),
+  ])
+  var text = if rows.is_empty() { "" } else { "{table_text(rows)}\n" }
+  if not planned.misfits.is_empty() {
+    text.add("These WON'T FIT:\n")
+    text.add(groups_text(stage, only_moves(groups, Set.of(planned.misfits)), now))
+  }
+
+  "{text}{total_left(groups)}.\n" + check_reminder(stage, none, now)
 }
 
 fn equipment_text(equipment: Equipment) -> Text {
@@ -208,11 +234,9 @@ pub fn consequences(before: Stage, after: Stage, now: Moment) -> Text {
 
   if rows.is_empty() { return "" }
 
-  var groups = shots.remaining(after)
+  groups = shots.remaining(after)
   total = total_left(groups) + if groups.is_empty() { "" } else { " in all" }
-  for edit group in groups { group.moves.retain(index => reopened.has(index)) }
-  groups.retain(group => not group.moves.is_empty())
-  "{table_text(rows)}\n{groups_text(after, groups, now)}{total}.\n"
+  "{table_text(rows)}\n{groups_text(after, only_moves(groups, reopened), now)}{total}.\n"
 }
 
 // Names the good checks that a take was shot under, as in "cameras #3, Ana #5".

@@ -27,7 +27,7 @@ spec fn is_deadline(stage: Stage, cast: [Text], deadline: Moment) -> Bool {
 }
 
 // A cast can only be shot until its first member leaves.
-fn deadline_of(stage: Stage, cast: Cast) -> Moment {
+pub fn deadline_of(stage: Stage, cast: Cast) -> Moment {
   claim is_deadline(stage, cast, result)
 
   var deadline = stage.departure(cast[0])

@@ -105,6 +105,7 @@ pub type Refusal =
   | unpaired_times
   | times_out_of_order
   | minutes_out_of_range(Text)
+  | no_stage_hours
 
 // What's wrong with a saved log that has one name for two moves, or for two performers.
 pub type RepeatedName = move(Text) | performer(Text)
