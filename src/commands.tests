@@ -270,7 +270,10 @@ fn Model.list(self, performer: Person?) -> List<Text> {
   left = @wanted(performer).filter(move => @pick(move) is none)
   count = if left.is_empty() { "Nothing is" } else { moves_text(left.size) }
   scope = if performer is some(who) { " with {who.name}" } else { "" }
-  @shot_lines(left) + ["{count} left to shoot{scope}."] + @reminder(performer)
+  @shot_lines(left)
+    + ["{count} left to shoot{scope}."]
+    + @warning(left, @clock * 60)
+    + @reminder(performer)
 }
 
 fn Model.length(self, move: MoveName) -> Int { @minutes.get(move) else @usual_minutes }
@@ -298,6 +301,14 @@ fn Model.place_moves(self, start: Int) -> (List<Text>, List<MoveName>) {
   (rows, waiting)
 }
 
+// The line that follows a count of these moves.
+fn Model.warning(self, counted: [MoveName], start: Int) -> List<Text> {
+  (_, misfits) = @place_moves(start)
+  lost = counted.filter(move => misfits.has(move))
+  if @stretches.is_empty() or lost.is_empty() { return [] }
+  ["{moves_text(lost.size)} WON'T FIT in the schedule ({lost.sum(move => @length(move))} min)."]
+}
+
 fn Model.schedule(self, start: Int) -> List<Text> {
   then = Model { ..self, clock: start / 60 }
   (rows, misfits) = @place_moves(start)
@@ -305,7 +316,7 @@ fn Model.schedule(self, start: Int) -> List<Text> {
   if not misfits.is_empty() { lines += ["These WON'T FIT:"] + then.shot_lines(misfits) }
   left = rows.size + misfits.size
   count = if left == 0 { "Nothing is" } else { moves_text(left) }
-  lines + ["{count} left to shoot."] + then.reminder(none)
+  lines + ["{count} left to shoot."] + @warning(misfits, start) + then.reminder(none)
 }
 
 fn Model.picks(self) -> List<Text> {
@@ -349,7 +360,11 @@ fn Model.check_answer(self, before: Model, index: Size) -> List<Text> {
     "{moves_text(left.size)} left to shoot in all."
   }
 
-  lines + changes + @shot_lines(left.filter(move => before.pick(move) is not none)) + [total]
+  lines
+    + changes
+    + @shot_lines(left.filter(move => before.pick(move) is not none))
+    + [total]
+    + @warning(left, @clock * 60)
 }
 
 // Says which of a move's takes a check has put in doubt or cleared, if any, and what to use now.

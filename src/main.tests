@@ -915,3 +915,78 @@ test "the schedule needs stage hours, and a whole time that the clocks show" wit
     expect_error("schedule", 1, "no day has stage hours. Set them with `retake hours`")
   })
 }
+
+test "a failed check says that its reshoots won't fit, and the schedule says which" with scenarios {
+  with_tight_day(() => {
+    expect retake("refit Tama slipped") == """
+      Check 1: Tama's markers had SLIPPED, and were refitted.
+        run   doubt on take 1  RESHOOT
+        skip  doubt on take 1  RESHOOT
+        hop   doubt on take 1  RESHOOT
+
+      Tama (leaves Tue 13 Jan 2099 12:30)
+        run   next take 2  RESHOOT: doubt on take 1
+        skip  next take 2  RESHOOT: doubt on take 1
+        hop   next take 2  RESHOOT: doubt on take 1
+
+      8 moves left to shoot in all.
+      1 move WON'T FIT in the schedule (10 min).
+
+      """
+    expect retake("schedule 2099-01-13 11:20") == """
+      Tue 13 Jan 2099 11:20  fall  10 min  Tama
+      Tue 13 Jan 2099 11:30  run   10 min  Tama
+      Tue 13 Jan 2099 12:00  duel  30 min  Ana + Tama
+      Tue 13 Jan 2099 12:30  walk  10 min  Ana
+      Tue 13 Jan 2099 12:40  idle  10 min  Ana
+      Tue 13 Jan 2099 12:50  jump  10 min  Ana
+
+      These WON'T FIT:
+      Tama (leaves Tue 13 Jan 2099 12:30)
+        skip  next take 2  RESHOOT: doubt on take 1
+        hop   next take 2  RESHOOT: doubt on take 1
+
+      8 moves left to shoot.
+      2 moves WON'T FIT in the schedule (20 min).
+
+      """
+  })
+}
+
+test "a performer's list warns of their own moves, until they stay longer or one is dropped"
+    with scenarios {
+  remedy = each("performer Tama 2099-01-13 12:40", "drop fall", "hours 2099-01-13")
+  with_tight_day(() => {
+    _ = retake("refit Tama slipped")
+    expect retake("list Tama")
+      .ends_with("5 moves left to shoot with Tama.\n1 move WON'T FIT in the schedule (10 min).\n")
+    expect retake("list Ana").ends_with("4 moves left to shoot with Ana.\n")
+    _ = retake(remedy)
+    expect not retake("list").contains("WON'T FIT")
+  })
+}
+
+test "once the hours have passed nothing fits, and takes can still be logged" with scenarios {
+  with_stage(() => {
+    for arguments in ["hours 1960-01-01 09:00 17:00", "drop duel", "take haka ok"] {
+      _ = retake(arguments)
+    }
+
+    expect retake("schedule 2099-01-16 17:00") == """
+      These WON'T FIT:
+      Ana (ALREADY LEFT Fri 16 Jan 2099 17:00)
+        walk  next take 1  not shot yet
+
+      1 move left to shoot.
+      1 move WON'T FIT in the schedule (5 min).
+
+      Check these before anyone leaves, since a fault could still reopen finished moves:
+        the cameras  1 move
+
+      """
+    for arguments in ["take walk ok", "cameras pass"] { _ = retake(arguments) }
+    expect retake("schedule 2099-01-16 17:00") == "Nothing is left to shoot.\n"
+    expect retake("amend-check 1 fail")
+      .ends_with("2 moves left to shoot in all.\n2 moves WON'T FIT in the schedule (10 min).\n")
+  })
+}

@@ -116,6 +116,20 @@ fn total_left(groups: [Group]) -> Text {
   }
 }
 
+fn misfit_warning(stage: Stage, misfits: [Size]) -> Text {
+  if misfits.is_empty() { return "" }
+  minutes = misfits.sum(index => Int(minutes_of(stage, index)))
+  "{misfits.size.with_noun("move", "moves")} WON'T FIT in the schedule ({minutes} min).\n"
+}
+
+// Follows a count of the moves left. One performer's moves still take their turn with everyone's.
+fn schedule_warning(stage: Stage, performer: Text?, now: Moment) -> Text {
+  if stage.hours.is_empty() { return "" }
+  var misfits = schedule.plan(stage, now).misfits
+  if performer is some(name) { misfits.retain(index => stage.moves[index].cast.has(name)) }
+  misfit_warning(stage, misfits)
+}
+
 // An empty list shouldn't send anyone home while a failed check could still call them back.
 fn check_reminder(stage: Stage, performer: Text?, now: Moment) -> Text {
   var counts = Map<Equipment, Int>()
@@ -137,6 +151,7 @@ pub fn shot_list(stage: Stage, performer: Text?, now: Moment) -> Text {
   }
 
   "{groups_text(stage, groups, now)}{total_left(groups)}{scope}.\n"
+    + schedule_warning(stage, performer, now)
     + check_reminder(stage, performer, now)
 }
 
@@ -155,7 +170,9 @@ pub fn timetable(stage: Stage, now: Moment) -> Text {
     text.add(groups_text(stage, only_moves(groups, Set.of(planned.misfits)), now))
   }
 
-  "{text}{total_left(groups)}.\n" + check_reminder(stage, none, now)
+  "{text}{total_left(groups)}.\n"
+    + misfit_warning(stage, planned.misfits)
+    + check_reminder(stage, none, now)
 }
 
 fn equipment_text(equipment: Equipment) -> Text {
@@ -237,6 +254,7 @@ pub fn consequences(before: Stage, after: Stage, now: Moment) -> Text {
   groups = shots.remaining(after)
   total = total_left(groups) + if groups.is_empty() { "" } else { " in all" }
   "{table_text(rows)}\n{groups_text(after, only_moves(groups, reopened), now)}{total}.\n"
+    + schedule_warning(after, none, now)
 }
 
 // Names the good checks that a take was shot under, as in "cameras #3, Ana #5".
