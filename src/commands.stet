@@ -1,13 +1,13 @@
 // The commands: what each does to the stage, and what it answers.
 import cli
 import time
-import ./checks { Equipment, Finding, keeps_checks, keeps_equipment, keeps_findings }
+import ./checks { Check, Equipment, Finding, keeps_checks, keeps_equipment, keeps_findings }
 import ./effects { is_allowed, is_effect }
 import ./hours { hours_of }
 import ./moves { Minutes, Rating }
 import ./names { Name }
 import ./report
-import ./stage { Refusal, Stage, amends_no_take, keeps_moves, keeps_places }
+import ./stage { Refusal, Stage, amends_no_take, keeps_minutes, keeps_moves, keeps_places }
 import ./stage_time
 
 pub type Command =
@@ -103,6 +103,12 @@ pub fn apply(edit stage: Stage, command: Command, now: Moment) -> Text {
     keeps_equipment(old stage.checks, stage.checks)
   }
 
+  // Each setting is changed only by its own command.
+  claim if command is not :hours(_, _) { identical(stage.hours, old stage.hours) }
+  claim if command is not :arrives(_, _, _) { identical(stage.arrivals, old stage.arrivals) }
+  claim if command is not :minutes(_, none) { stage.usual_minutes == old stage.usual_minutes }
+  claim if command is not :minutes(_, some(_)) { keeps_minutes(old stage.moves, stage.moves) }
+
   claim stage.has_distinct_names()
   claim if fails or not command.changes_stage() { identical(stage, old stage) }
 
@@ -111,23 +117,27 @@ pub fn apply(edit stage: Stage, command: Command, now: Moment) -> Text {
       leaves = stage_time.to_moment(date, time_of_day) else fail Refusal.no_such_time
       known = stage.departures.size
       performer = stage.set_departure(name, leaves)
+      prove is_effect(command, old stage, stage, now)
       news = if stage.departures.size > known { "New performer: " } else { "" }
       "{news}{performer} leaves {stage_time.show(leaves)}.\n"
     }
     :move(name, performers) => {
       known = stage.moves.size
       index = stage.plan_move(name, performers)
+      prove is_effect(command, old stage, stage, now)
       news = if stage.moves.size > known { "New move: " } else { "" }
       news + report.planned_move(stage, index)
     }
     :drop(move) => {
       index = stage.move_index(move)
       stage.drop_move(index)
+      prove is_effect(command, old stage, stage, now)
       report.standing(stage, index)
     }
     :log_take(move, rating, performers, place) => {
       index = stage.move_index(move)
       number = stage.log_take(index, rating, performers, place.after, now)
+      prove is_effect(command, old stage, stage, now)
       report.logged_take(stage, index, number)
     }
     :cameras(outcome) => log_check(edit stage, :cameras, outcome.finding, now)
@@ -138,27 +148,32 @@ pub fn apply(edit stage: Stage, command: Command, now: Moment) -> Text {
     :amend(move, number, rating, performers, place) => {
       index = stage.move_index(move)
       stage.amend_take(index, number, rating, performers, place.after)
+      prove is_effect(command, old stage, stage, now)
       report.logged_take(stage, index, number)
     }
     :amend_check(number, correction, performer) => {
       before = copy stage
       stage.amend_check(number, correction.finding, performer)
+      prove is_effect(command, old stage, stage, now)
       report.logged_check(stage, number - 1) + report.consequences(before, stage, now)
     }
     :hours(date, times) => {
       stage.set_hours(date, hours_of(date, times))
+      prove is_effect(command, old stage, stage, now)
       report.stage_hours(stage, date)
     }
     :minutes(typed, move) => {
       minutes = read_minutes(typed) else fail Refusal.minutes_out_of_range(typed)
       index = move.map(name => stage.move_index(name))
       stage.set_minutes(index, minutes)
+      prove is_effect(command, old stage, stage, now)
       what = if index is some(at) { stage.moves[at].name } else { "The usual move" }
       "{what} takes {minutes} min.\n"
     }
     :arrives(name, date, time_of_day) => {
       arrives = stage_time.to_moment(date, time_of_day) else fail Refusal.no_such_time
       performer = stage.set_arrival(name, arrives)
+      prove is_effect(command, old stage, stage, now)
       "{performer} arrives {stage_time.show(arrives)}.\n"
     }
     :list(performer) => report.shot_list(stage, performer.map(name => stage.performer(name)), now)
@@ -181,6 +196,10 @@ fn read_minutes(typed: Str) -> Minutes? { Minutes.of(try typed.to_int()) }
 
 fn log_check(edit stage: Stage, equipment: Equipment, finding: Finding, now: Moment) -> Text {
   proved require stage.can_log(equipment, finding)
+  claim if (old stage).has_distinct_names() { stage.has_distinct_names() }
+  claim identical(stage.moves, old stage.moves)
+    and identical(stage.departures, old stage.departures)
+  claim stage.checks == old stage.checks + [Check { equipment, finding, at: now }]
 
   before = copy stage
   index = stage.log_check(equipment, finding, now)

@@ -4,6 +4,7 @@ import time
 import unicode
 import ./checks { Equipment, Finding }
 import ./commands { Command, Correction, Outcome, Place, RefitReason }
+import ./hours { are_stage_hours, is_paired_from }
 import ./moves { Rating, Take }
 import ./names { is_named_by, is_same_name }
 import ./stage { Stage }
@@ -101,7 +102,7 @@ spec fn corrected_to(correction: Correction) -> Finding {
   }
 }
 
-spec fn sets_departure(before: Stage, after: Stage, name: Str, leaves: Moment) -> Bool {
+pub spec fn sets_departure(before: Stage, after: Stage, name: Str, leaves: Moment) -> Bool {
   after.moves == before.moves
     and after.checks == before.checks
     and any performer, departure in after.departures {
@@ -250,17 +251,6 @@ spec fn amends_check(
     }
 }
 
-// The times pair up, the clocks show each of them, and each is later than the last.
-spec fn are_stage_hours(date: time.Date, times: [time.TimeOfDay]) -> Bool {
-  times.size % 2 == 0
-    and (every time_of_day in times { stage_time.to_moment(date, time_of_day) is not none })
-    and every i in 1..times.size {
-      stage_time.to_moment(date, times[i - 1]) is some(earlier)
-        and stage_time.to_moment(date, times[i]) is some(later)
-        and earlier < later
-    }
-}
-
 spec fn keeps_log(before: Stage, after: Stage) -> Bool {
   identical(after.departures, before.departures)
     and after.moves == before.moves
@@ -273,10 +263,7 @@ spec fn sets_hours(before: Stage, after: Stage, date: time.Date, times: [time.Ti
       other == date or after.hours.get(other) == before.hours.get(other)
     })
     and if after.hours.get(date) is some(stretches) {
-      times.size == 2 * stretches.size and every i, stretch in stretches {
-        stage_time.to_moment(date, times[2 * i]) == stretch.from
-          and stage_time.to_moment(date, times[2 * i + 1]) == stretch.to
-      }
+      is_paired_from(stretches, date, times)
     } else {
       times.is_empty()
     }

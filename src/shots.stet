@@ -7,7 +7,7 @@ import ./stage { Stage }
 // `deadline` is when the first of the cast leaves, and `moves` has indexes into the stage's moves.
 pub data Group { cast: Cast, deadline: Moment, moves: List<Size> }
 
-spec fn is_remaining(stage: Stage, index: Int) -> Bool {
+pub spec fn is_remaining(stage: Stage, index: Int) -> Bool {
   0 <= index < stage.moves.size
     and not stage.moves[index].is_dropped
     and not has_usable_take(stage.moves[index], stage.checks)
@@ -113,6 +113,39 @@ pub fn remaining(stage: Stage) -> List<Group> {
   var groups = casts_of(stage, indexes).map(cast => group_for(stage, cast, indexes))
   groups.sort_by(group => group.deadline)
   groups
+}
+
+// Returns the indexes of the remaining moves, in the list's order.
+pub fn in_order(stage: Stage) -> List<Size> {
+  claim every index in 0..stage.moves.size {
+    if is_remaining(stage, index) { result.has(index) }
+  }
+
+  claim every index in result { is_remaining(stage, index) }
+  claim every i in 0..result.size {
+    every j in 0..i { result[j] != result[i] }
+  }
+
+  groups = remaining(stage)
+  var order = List<Size>()
+  for at, group in groups {
+    invariant every index in order {
+      any earlier in 0..at { groups[earlier].moves.has(index) }
+    }
+
+    invariant every earlier in 0..at {
+      every index in groups[earlier].moves { order.has(index) }
+    }
+
+    invariant every i in 0..order.size {
+      every j in 0..i { order[j] != order[i] }
+    }
+
+    prove every index in group.moves { not order.has(index) }
+    order.extend(group.moves)
+  }
+
+  order
 }
 
 // Whatever the next check of this equipment finds, it won't reopen the move.

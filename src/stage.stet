@@ -4,6 +4,7 @@ import json { Json }
 import time
 import unicode
 import ./checks { Check, Equipment, Finding, keeps_checks, keeps_equipment, keeps_findings }
+import ./effects { sets_departure }
 import ./hours { Hours }
 import ./moves { Minutes, Move, Rating, keeps_positions, keeps_ratings_and_casts, keeps_takes }
 import ./names {
@@ -49,6 +50,18 @@ pub type Stage {
   claim every method except [amend_check] { keeps_findings(old @checks, @checks) }
   claim every method except [amend_check] { keeps_equipment(old @checks, @checks) }
 
+  // A setting stays until it's replaced, through a new departure, a new cast or a drop.
+  claim every method except [set_hours] { identical(@hours, old @hours) }
+  claim every method except [set_arrival] { identical(@arrivals, old @arrivals) }
+  claim every method except [set_minutes] {
+    @usual_minutes == old @usual_minutes and keeps_minutes(old @moves, @moves)
+  }
+
+  // Whatever is refused changes nothing.
+  claim every method {
+    if fails { identical(self, old self) }
+  }
+
   // Two moves of one name would each have a take 1, and two such performers would split their
   // checks. A reader can't test this as a claim, so `Stage.decode` does.
   claim every method {
@@ -72,6 +85,13 @@ pub spec fn amends_no_take(before: [Move], after: [Move]) -> Bool {
 pub spec fn keeps_places(before: [Move], after: [Move]) -> Bool {
   before.size <= after.size
     and every index in 0..before.size { keeps_positions(before[index].takes, after[index].takes) }
+}
+
+// Each move has the time of its own that it had, and a new one has none.
+pub spec fn keeps_minutes(before: [Move], after: [Move]) -> Bool {
+  every index, move in after {
+    if index < before.size { move.minutes == before[index].minutes } else { move.minutes is none }
+  }
 }
 
 pub spec fn Stage.has_distinct_names(self) -> Bool {
@@ -170,6 +190,7 @@ fn Stage.find_move(self, typed: Str) -> Size? {
 
 // An unknown move is refused, since a misspelled one would start its take numbers again from 1.
 pub fn Stage.move_index(self, typed: Str) -> Size {
+  claim succeeds == any move in @moves { is_same_name(move.name, typed) }
   claim if succeeds {
     result < @moves.size and is_same_name(@moves[result].name, typed)
   }
@@ -179,6 +200,8 @@ pub fn Stage.move_index(self, typed: Str) -> Size {
 
 // Adds a performer, or changes when one leaves. Returns the name as it was first written.
 pub fn Stage.set_departure(edit self, typed: Name, leaves: Moment) -> Text {
+  claim sets_departure(old self, self, typed, leaves)
+
   // allow(slow-guard): it reads one short name.
   name: Name = unicode.trim(typed)
   performer = @find_performer(name) else name
@@ -308,12 +331,19 @@ pub fn Stage.set_hours(edit self, date: time.Date, hours: Hours?) {
 // Sets how long the move at `index` takes, or with none, every move that has no time of its own.
 pub fn Stage.set_minutes(edit self, index: Size?, minutes: Minutes) {
   require index is not some(at) or at < @moves.size
+  claim if index is none {
+    identical(@moves, old @moves)
+  } else {
+    @usual_minutes == old @usual_minutes
+  }
 
   if index is some(at) { @moves[at].minutes = minutes } else { @usual_minutes = minutes }
 }
 
 // Sets when a performer arrives. Returns the name as it was first written.
 pub fn Stage.set_arrival(edit self, typed: Str, arrives: Moment) -> Text {
+  claim succeeds == @has_performer(typed)
+
   performer = @performer(typed)
   @arrivals[performer] = arrives
   performer

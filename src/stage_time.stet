@@ -10,6 +10,8 @@ fn new_zealand() -> zone.Zone {
 // Returns none for a time that the clocks skip, or that can't be saved. A time that they show twice
 // is taken as the first, so that nobody is expected to stay longer than they will.
 pub fn to_moment(date: time.Date, time_of_day: time.TimeOfDay) -> Moment? {
+  claim if result is some(saved) { saved.ms() >= time.min_millis }
+
   moment = match new_zealand().to_moment(zone.LocalTime { date, time: time_of_day }) {
     :unique(only) => only
     :ambiguous(first, _) => first
