@@ -990,3 +990,19 @@ test "once the hours have passed nothing fits, and takes can still be logged" wi
       .ends_with("2 moves left to shoot in all.\n2 moves WON'T FIT in the schedule (10 min).\n")
   })
 }
+
+test "a setting and a failed check at once act as if one ran after the other" with scenarios {
+  setting = each("hours 2099-01-13 11:00 12:00", "minutes 5 duel", "arrives Tama 2099-01-13 12:00")
+  with_tight_day(() => check_concurrent(setting, "refit Tama slipped", reads: ["schedule"]))
+}
+
+test "a move keeps its time when it's recast or dropped, and a new departure keeps the arrival"
+    with scenarios {
+  with_tight_day(() => {
+    for arguments in ["drop duel", "move duel Tama", "performer Tama 2099-01-13 12:45"] {
+      _ = retake(arguments)
+    }
+
+    expect retake("schedule").contains("Tue 13 Jan 2099 11:10  duel  30 min  Tama\n")
+  })
+}
