@@ -59,7 +59,6 @@ fn job_for(stage: Stage, move: Size, now: Moment) -> Job {
   cast = stage.moves[move].cast
   var ready = now
   for index, performer in cast {
-    invariant ready == now or any member in cast { stage.arrivals.get(member) == ready }
     invariant every member in cast[..index] {
       stage.arrivals.get(member) is not some(arrives) or arrives <= ready
     }

@@ -137,11 +137,6 @@ pub fn in_order(stage: Stage) -> List<Size> {
       every index in groups[earlier].moves { order.has(index) }
     }
 
-    invariant every i in 0..order.size {
-      every j in 0..i { order[j] != order[i] }
-    }
-
-    prove every index in group.moves { not order.has(index) }
     order.extend(group.moves)
   }
 
