@@ -117,6 +117,7 @@ pub fn remaining(stage: Stage) -> List<Group> {
 
 // Returns the indexes of the remaining moves, in the list's order.
 pub fn in_order(stage: Stage) -> List<Size> {
+  claim result == remaining(stage).flat_map(group => group.moves)
   claim every index in 0..stage.moves.size {
     if is_remaining(stage, index) { result.has(index) }
   }
