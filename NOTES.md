@@ -71,6 +71,8 @@ None.
 - Times may have seconds, which count but aren't printed. Moves only start on whole minutes, so
   someone who arrives at 11:10:30 is first shot at 11:11.
 - Hours that have passed still count as stage hours. If no others are set, nothing fits.
+- The warning's minutes are the total that those moves take, as in `(1745 min)`, and not how much
+  more time would make them fit.
 - The warning only follows a count of the moves left. So `take`, `drop`, `performer`, the three
   settings, and a check that changes no take's doubt never give it.
 - `schedule DATE TIME` also goes by that time for who has left, and whose markers are worth checking.

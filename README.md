@@ -35,6 +35,44 @@ The last command prints:
 Once the cameras are recalibrated, log `retake cameras pass` and carry on. Before anyone goes home,
 `retake list Tama` says what is left for them, and which checks are still worth making.
 
+## Will it fit?
+
+Say when the stage can shoot, how long moves take, and who comes late. Each replaces what it set
+before. To carry on from the morning above:
+
+    retake hours 2027-01-13 11:00 11:45 12:00 13:00
+    retake minutes 10                         # the usual move, all takes included
+    retake minutes 30 duel                    # a reshoot needs all of that again
+    retake arrives Tama 2027-01-13 11:10
+    retake move haka Tama
+    retake schedule 2027-01-13 11:40          # with no time, it starts from now
+
+The last command prints:
+
+    Wed 13 Jan 2027 12:00  duel  30 min  Ana + Tama
+
+    These WON'T FIT:
+    Tama (leaves Wed 13 Jan 2027 12:30)
+      haka  next take 1  not shot yet
+
+    2 moves left to shoot.
+    1 move WON'T FIT in the schedule (10 min).
+
+and then any checks that are still worth making.
+
+The schedule follows one rule. The stage shoots one move at a time, in one go. At each free minute,
+it starts the first move on the list that can be shot then: its whole planned cast has arrived, and
+it will end within that stretch and by their first departure. If no move can start, it waits. It
+doesn't search for a better order, so a move that won't fit might if you shot in another. Nor does it
+allow any time for recalibrating. Minutes are real ones when the clocks change.
+
+Once any day has stage hours, `list`, `schedule`, and any check or correction that counts the moves
+left, add the `WON'T FIT` line after that count if some won't. `list Tama` counts only his moves, in
+everyone's schedule. Without stage hours there's no warning, and `schedule` is refused.
+
+A log from before there was a schedule opens as it is. But once this version has saved it, earlier
+ones refuse it, so operators who share a log should update together.
+
 ## Logging late
 
 Doubt and calibrations go by each take's place among the checks, so log things in the order in which
@@ -117,9 +155,13 @@ What a command does to the log:
   one that was named, to what was given.
 - `performer`, `move` and `drop` change only the performer or the move that they name. No command
   gives two moves, or two performers, the same name.
+- `hours`, `minutes` and `arrives` each replace just the setting that they name, with what was given.
+  They change no take, check, cast or departure, and no other command changes a setting.
 - A command is refused exactly when it names an unknown performer, move, take or check, plans a move
   with no cast, logs a take of a dropped move, refits the cameras, gives a camera check to a
-  performer, or gives an impossible time. A refused command changes nothing.
+  performer, gives an impossible time, gives hours that don't pair up in order or minutes that
+  aren't a whole number from 1 to 600, or asks for a schedule with no stage hours. So no setting gets
+  any other command refused. A refused command changes nothing.
 - A change is answered only after its save has succeeded, and a command that only prints never writes.
 
 What is worked out from the log, going by each take's place, however late it was logged or amended:
@@ -136,6 +178,15 @@ What is worked out from the log, going by each take's place, however late it was
   wherever one fault could reopen a move. For one performer, that covers the moves planned for them.
   Their own markers are included whenever a fault in them could reopen any move, even after their
   departure time. That no needless check is included isn't proved.
+
+The schedule that is worked out, from any starting time:
+
+- A scheduled move starts on a whole minute, no earlier than that time, and gets its own minutes or
+  else the usual ones. It lies within one stretch, while its whole planned cast is here, and
+  overlaps no other.
+- Every move on the list is either scheduled once or reported as not fitting, and no other move is.
+- A move is never passed over at a free minute when it could be shot, except for one that's ahead of
+  it on the list.
 
 ## What is checked on every read
 
@@ -158,10 +209,12 @@ later takes would then fall among the wrong checks. Use `amend-check NUMBER void
   take these as given.
 - **All of the printed text.** That includes the doubt, fallbacks and reshoots that a check reports,
   which shots are on one performer's list, the calibrations shown, how many moves wait for each
-  check, and the warnings about new names and finished moves. On generated days with four moves and
-  three performers, every command's answer is compared with an independent model's, apart from its
-  spacing. The model replays each day as if every take had been logged on time, and every check for
-  the right performer.
+  check, and the warnings about new names and finished moves. It also includes the timetable's rows,
+  the time that it starts from, and when the `WON'T FIT` line appears and what it counts. On
+  generated days with four moves and three performers, every command's answer is compared with an
+  independent model's, apart from its spacing. The model replays each day as if every take had been
+  logged on time, and every check for the right performer, and it schedules a minute at a time.
+- **Speed.** A week of 600 moves is scheduled through the built program.
 - **Saving the log:** that the file holds what the command did, whole, after a power cut or when two
   operators log at once. The tests cut the power during each kind of change, and run commands at
   the same time, including a week of 1,200 takes through the built program.
