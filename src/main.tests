@@ -1006,3 +1006,11 @@ test "a move keeps its time when it's recast or dropped, and a new departure kee
     expect retake("schedule").contains("Tue 13 Jan 2099 11:10  duel  30 min  Tama\n")
   })
 }
+
+test "a log that was edited to choose a take that isn't there is refused" with scenarios {
+  expect_edit_refused(
+    `"name":"walk"`,
+    `"name":"walk","chosen":` + each("0", "2"),
+    `"moves[0]": breaks a rule on "takes" and "chosen"`,
+  )
+}

@@ -21,10 +21,12 @@ pub type Move {
   pub readonly name: Name,
   pub cast: Cast,  // A take has its own cast too, since there may be a stand-in.
   pub readonly takes: List<Take> = [],
-  pub is_dropped: Bool = false,  // It's no longer wanted, but its take numbers stay used.
-  pub minutes: Minutes? = none,  // With none, it takes the stage's usual time.
+  pub is_dropped: Bool = false,       // It's no longer wanted, but its take numbers stay used.
+  pub minutes: Minutes? = none,       // With none, it takes the stage's usual time.
+  pub readonly chosen: Size? = none,  // the number of the take that the director wants to use
 }
   claim every index, recorded in @takes { recorded.number == index + 1 }
+  claim if @chosen is some(number) { 1 <= number <= @takes.size }
 
   // No take is removed or renumbered, so its number can't be given out again.
   claim every method { keeps_takes(old @takes, @takes) }
@@ -71,6 +73,13 @@ pub fn Move.amend_take(edit self, number: Size, rating: Rating, cast: Cast, posi
   @takes[number - 1].position = position
 }
 
+// Chooses the take to use, or clears the choice.
+pub fn Move.choose(edit self, number: Size?) {
+  require number is not some(chosen) or 1 <= chosen <= @takes.size
+
+  @chosen = number
+}
+
 // Every take of this move has its place among these checks.
 pub fn Move.fits(self, checks: [Check]) -> Bool {
   @takes.all(recorded => recorded.position <= checks.size)
@@ -91,26 +100,54 @@ pub spec fn has_usable_take(move: Move, checks: [Check]) -> Bool {
   any recorded in move.takes { is_usable(recorded, checks) }
 }
 
-// Returns the number of the take to use, or none if the move isn't finished.
+// No usable take is rated higher than this one, or rated the same and numbered higher.
+spec fn is_best_rated(recorded: Take, move: Move, checks: [Check]) -> Bool {
+  every other in move.takes {
+    if is_usable(other, checks) {
+      if other.rating == recorded.rating {
+        other.number <= recorded.number
+      } else {
+        other.rating is :ok
+      }
+    }
+  }
+}
+
+// Returns the number of the take to use, or none if the move isn't finished. A chosen take is
+// passed over for as long as it's rejected or in doubt.
 pub fn Move.pick(self, checks: [Check]) -> Size? {
+  require @fits(checks)
+
+  // Whatever is chosen, no bad take finishes a move, and no move with a good one is shot again.
+  claim (result is not none) == has_usable_take(self, checks)
+  claim if result is some(number) {
+    1 <= number <= @takes.size and is_usable(@takes[number - 1], checks)
+  }
+
+  claim if @chosen is some(chosen) and is_usable(@takes[chosen - 1], checks) {
+    result == chosen
+  } else {
+    result is not some(number) or is_best_rated(@takes[number - 1], self, checks)
+  }
+
+  if @chosen is some(number)
+      and @takes[number - 1].rating.is_approved
+      and @takes[number - 1].fault(checks) is none {
+    return number
+  }
+
+  @best_rated(checks)
+}
+
+// Returns the number of the take that the ratings alone would pick.
+fn Move.best_rated(self, checks: [Check]) -> Size? {
   require @fits(checks)
   claim (result is not none) == has_usable_take(self, checks)
   claim if result is some(number) {
     1 <= number <= @takes.size and is_usable(@takes[number - 1], checks)
   }
 
-  // It's the best rated of the usable takes, and the highest numbered of those.
-  claim if result is some(number) {
-    every other in @takes {
-      if is_usable(other, checks) {
-        if other.rating == @takes[number - 1].rating {
-          other.number <= number
-        } else {
-          other.rating is :ok
-        }
-      }
-    }
-  }
+  claim if result is some(number) { is_best_rated(@takes[number - 1], self, checks) }
 
   var picked: Size? = none, rank = 0
   for index, recorded in @takes {

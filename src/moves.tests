@@ -38,3 +38,22 @@ test "a marker fault goes by who was in the take, and not by who was planned" {
   expect move.pick([check(:markers("Ana"), :failed)]) == 1
   expect move.pick([check(:markers("Tama"), :failed)]) is none
 }
+
+test "a chosen take is picked whatever the others are rated, until the choice is cleared" {
+  var move = walk([(:ok, 0), (:best, 0)])
+  move.choose(1)
+  _ = move.add_take(:best, ["Ana"], 0, Moment.epoch())
+  expect move.pick([]) == 1
+  move.choose(none)
+  expect move.pick([]) == 3
+}
+
+test "a chosen take is passed over while it's in doubt or rejected" {
+  var move = walk([(:best, 0), (:ok, 0), (:ok, 1)])
+  move.choose(3)
+  expect move.pick([check(:cameras, :passed), check(:cameras, :failed)]) == 1
+  expect move.pick([check(:cameras, :failed)]) is none
+  expect move.pick([check(:cameras, :passed)]) == 3
+  move.amend_take(3, :reject, ["Ana"], 1)
+  expect move.pick([check(:cameras, :passed)]) == 1
+}
