@@ -26,6 +26,8 @@ pub type Command =
   | amend(move: Text, number: Size, rating: Rating, performers: List<Text>, Place)
   // correct a check to pass, fail, routine, slipped or void, and whose it was if you name someone
   | amend_check(number: Size, result: Correction, performer: Text?)
+  // choose the take to use for a move, or clear the choice with no number
+  | use(move: Text, number: Size?)
   // set a day's stretches of stage time, as FROM TO FROM TO ..., or clear the day with no times
   | hours(date: time.Date, times: List<time.TimeOfDay>)
   // set how long a move takes to shoot, or with no move, how long the usual one takes
@@ -77,7 +79,7 @@ pub table Correction | finding: Finding {
 pub fn Command.changes_stage(self) -> Bool {
   match self {
     :performer(_, _, _) | :move(_, _) | :drop(_) => true
-    :log_take(_, _, _, _) | :amend(_, _, _, _, _) => true
+    :log_take(_, _, _, _) | :amend(_, _, _, _, _) | :use(_, _) => true
     :cameras(_) | :markers(_, _) | :refit(_, _) | :amend_check(_, _, _) => true
     :hours(_, _) | :minutes(_, _) | :arrives(_, _, _) => true
     :list(_) | :schedule(_) | :show(_) | :picks | :checks => false
@@ -157,6 +159,11 @@ pub fn apply(edit stage: Stage, command: Command, now: Moment) -> Text {
       prove is_effect(command, old stage, stage, now)
       report.logged_check(stage, number - 1) + report.consequences(before, stage, now)
     }
+    :use(move, number) => {
+      index = stage.move_index(move)
+      stage.choose_take(index, number)
+      report.standing(stage, index)
+    }
     :hours(date, times) => {
       stage.set_hours(date, hours_of(date, times))
       prove is_effect(command, old stage, stage, now)
@@ -214,6 +221,9 @@ pub fn explain(refusal: Refusal) -> Text {
     :unknown_move(name) => "no move is called {name}. Add one with `retake move`"
     :dropped_move(name) => "{name} was dropped. Bring it back with `retake move`"
     :unknown_take(move, number) => "{move} has no take {number}"
+    :rejected_take(move, number) => "{move} take {number} can't be used, since it's rated reject"
+    :doubted_take(move, number, check_number) =>
+      "{move} take {number} can't be used, since it's in doubt, by check {check_number}"
     :unknown_check(number) => "there's no check {number}"
     :refit_of_cameras => "only markers can be refitted"
     :performer_for_cameras => "a camera check can't be given to a performer"

@@ -36,6 +36,7 @@ type Step =
   | amend(Nth, Rating, People?, after: Nth?)
   | check(Person?, Correction)
   | amend_check(Nth, Correction, given_to: Person?)
+  | choose(MoveName, Nth?)
   | set_hours(Day, List<Tick>)
   | set_minutes(Length, MoveName?)
   | arrive(Person, Tick)
@@ -133,6 +134,7 @@ type Model {
   casts: Map<MoveName, List<Person>> = Map(),
   dropped: Set<MoveName> = Set(),
   takes: List<ModelTake> = [],
+  choices: Map<MoveName, Int> = Map(),
   checks: List<ModelCheck> = [],
   events: List<Event> = [],  // in the order in which they happened, whenever they were logged
   stretches: List<(Int, Int)> = [],
@@ -193,9 +195,13 @@ fn Model.takes_of(self, move: MoveName) -> List<ModelTake> {
   @takes.filter(shot => shot.move == move)
 }
 
+fn Model.is_chosen(self, shot: ModelTake) -> Bool { @choices.get(shot.move) == shot.number }
+
 fn Model.pick(self, move: MoveName) -> ModelTake? {
   sound = @takes_of(move).filter(shot => shot.faults.is_empty())
-  sound.last_where(shot => shot.rating is :best) else sound.last_where(shot => shot.rating is :ok)
+  sound.first_where(shot => @is_chosen(shot) and shot.rating is not :reject)
+    else sound.last_where(shot => shot.rating is :best)
+    else sound.last_where(shot => shot.rating is :ok)
 }
 
 // The moves that haven't been dropped, or those of them that need one performer.
@@ -331,6 +337,10 @@ fn Model.picks(self) -> List<Text> {
 fn Model.standing(self, move: MoveName) -> Text {
   if @dropped.has(move) { return "{move.name} is dropped." }
   picked = @pick(move) else return "{move.name} is still to shoot."
+  if @is_chosen(picked) {
+    return "{move.name} is finished, with take {picked.number} (chosen)."
+  }
+
   "{move.name} is finished, with take {picked.number}."
 }
 
@@ -430,6 +440,28 @@ fn Model.expect_take(edit self, edit stage: Stage, line: Str, index: Size) {
   }
 }
 
+// Chooses a take, whose number may be one more than the move has, or clears the choice.
+fn Model.expect_choice(edit self, edit stage: Stage, move: MoveName, nth: Nth?) {
+  takes = @takes_of(move)
+  index = nth.map(count => count % (takes.size + 1))
+  line = "use {move.name.upper_ascii()} {index.map(at => "{at + 1}") else ""}"
+  if @dropped.has(move) {
+    expect @run(edit stage, line) fails Refusal.dropped_move(_)
+  } else if index is not some(at) {
+    _ = @choices.swap_remove(move)
+    expect @run(edit stage, line) == [@standing(move)]
+  } else if at == takes.size {
+    expect @run(edit stage, line) fails Refusal.unknown_take(_, _)
+  } else if takes[at].rating is :reject {
+    expect @run(edit stage, line) fails Refusal.rejected_take(_, _)
+  } else if not takes[at].faults.is_empty() {
+    expect @run(edit stage, line) fails Refusal.doubted_take(_, _, _)
+  } else {
+    @choices[move] = at + 1
+    expect @run(edit stage, line) == ["{move.name} is finished, with take {at + 1} (chosen)."]
+  }
+}
+
 // Takes a step in the model and on the stage, and then saves the stage and reads it back.
 fn Model.follow(edit self, edit stage: Stage, step: Step) {
   before = copy self
@@ -525,6 +557,7 @@ fn Model.follow(edit self, edit stage: Stage, step: Step) {
       @mark_takes()
       expect @run(edit stage, line) == @check_answer(before, index)
     }
+    :choose(move, nth) => @expect_choice(edit stage, move, nth)
     :set_hours(day, ticks) => {
       times = ticks.map(tick => minute_of(day, tick))
       line = "hours {typed_day(day)} {times.map(time_text).join(" ")}"
@@ -638,7 +671,7 @@ fn busy_step(edit rng: random.Rng) -> Step {
   (rating, result) = (draw(edit rng, Rating.all), draw(edit rng, Correction.all))
   people = List.filled_by(rng.between(1, 3), _ => draw(edit rng, Person.all))
   after: Nth? = if rng.chance(0.5) { rng.below(40) } else { none }
-  match rng.below(25) {
+  match rng.below(30) {
     0..=4 => :shoot(move, rating, none, none)
     5 | 6 => :shoot(move, rating, none, after)
     7 => :shoot(move, rating, people, after)
@@ -651,6 +684,7 @@ fn busy_step(edit rng: random.Rng) -> Step {
     19 | 20 => :set_hours(draw(edit rng, [Day.tuesday, :tuesday, :wednesday]), draw_ticks(edit rng))
     21 | 22 => :set_minutes(5 * rng.between(1, 12), if rng.chance(0.7) { move } else { none })
     23 => :arrive(person, rng.between(10, 40))
+    24..=28 => :choose(move, if rng.chance(0.85) { rng.below(40) } else { none })
     else => :set_clock(rng.between(1, 3))
   }
 }
@@ -659,5 +693,5 @@ fn busy_step(edit rng: random.Rng) -> Step {
 test "the commands print what the model does, through a long and busy day" (seed: u64) {
   set_time_limit(120s)
   var rng = random.new(seed)
-  expect_day(List.filled_by(60, _ => busy_step(edit rng)))
+  expect_day(List.filled_by(72, _ => busy_step(edit rng)))
 }

@@ -5,7 +5,7 @@ import unicode
 import ./checks { Equipment, Finding }
 import ./commands { Command, Correction, Outcome, Place, RefitReason }
 import ./hours { are_stage_hours, is_paired_from }
-import ./moves { Rating, Take }
+import ./moves { Rating, Take, is_usable }
 import ./names { is_named_by, is_same_name }
 import ./stage { Stage }
 import ./stage_time
@@ -30,6 +30,13 @@ pub spec fn is_allowed(command: Command, stage: Stage) -> Bool {
     :amend_check(number, _, some(name)) => stage.checks.get(number - 1) is some(check)
       and check.equipment is :markers(_)
       and stage.has_performer(name)
+    :use(name, number) => any move in stage.moves {
+      is_same_name(move.name, name)
+        and not move.is_dropped
+        and if number is some(chosen) {
+          1 <= chosen <= move.takes.size and is_usable(move.takes[chosen - 1], stage.checks)
+        }
+    }
     :hours(date, times) => are_stage_hours(date, times)
     :minutes(typed, name) => typed.to_int() is some(minutes)
       and 1 <= minutes <= 600
@@ -73,6 +80,9 @@ pub spec fn is_effect(command: Command, before: Stage, after: Stage, now: Moment
     }
     :amend_check(number, correction, performer) =>
       amends_check(before, after, number, corrected_to(correction), performer)
+    :use(name, number) => any index, was in before.moves {
+      is_same_name(was.name, name) and chooses_take(before, after, index, number)
+    }
     :hours(date, times) => sets_hours(before, after, date, times)
     :minutes(typed, none) => typed.to_int() == after.usual_minutes and keeps_log(before, after)
     :minutes(typed, some(name)) => any index, was in before.moves {
@@ -249,6 +259,16 @@ spec fn amends_check(
     } else {
       amended.equipment == check.equipment
     }
+}
+
+spec fn chooses_take(before: Stage, after: Stage, index: Int, number: Size?) -> Bool {
+  changes_only_move(before, after, index)
+    and before.moves.get(index) is some(was)
+    and after.moves.get(index) is some(move)
+    and move.chosen == number
+    and move.cast == was.cast
+    and move.takes == was.takes
+    and move.is_dropped == was.is_dropped
 }
 
 spec fn keeps_log(before: Stage, after: Stage) -> Bool {

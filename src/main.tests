@@ -1014,3 +1014,120 @@ test "a log that was edited to choose a take that isn't there is refused" with s
     `"moves[0]": breaks a rule on "takes" and "chosen"`,
   )
 }
+
+// Ana's first walk is acceptable, and the cameras passed before her two best ones. It was saved
+// before takes could be chosen.
+const three_walks_log = `
+  {
+    "departures": { "Ana": "2099-01-15T04:00:00.000Z", "Tama": "2099-01-12T23:30:00.000Z" },
+    "moves": [
+      { "name": "walk", "cast": ["Ana"], "is_dropped": false, "takes": [
+        { "number": 1, "rating": "ok", "cast": ["Ana"], "position": 0, "at": "2027-01-06T21:00:00.000Z" },
+        { "number": 2, "rating": "best", "cast": ["Ana"], "position": 1, "at": "2027-01-06T21:00:00.000Z" },
+        { "number": 3, "rating": "best", "cast": ["Ana"], "position": 1, "at": "2027-01-06T21:00:00.000Z" }
+      ] },
+      { "name": "duel", "cast": ["Ana", "Tama"], "is_dropped": false, "takes": [
+        { "number": 1, "rating": "best", "cast": ["Ana", "Tama"], "position": 1, "at": "2027-01-06T21:00:00.000Z" }
+      ] },
+      { "name": "jump", "cast": ["Ana"], "is_dropped": false, "takes": [] },
+      { "name": "roll", "cast": ["Tama"], "is_dropped": true, "takes": [
+        { "number": 1, "rating": "best", "cast": ["Tama"], "position": 1, "at": "2027-01-06T21:00:00.000Z" }
+      ] }
+    ],
+    "checks": [{ "equipment": "cameras", "finding": "passed", "at": "2027-01-06T21:00:00.000Z" }]
+  }
+  `
+
+test "a chosen take is used until the choice is cleared, and its checks are the ones to make"
+    with scenarios {
+  with_log(three_walks_log, () => {
+    expect retake("use WALK 1") == "walk is finished, with take 1 (chosen).\n"
+    expect retake("take walk best")
+      == "walk take 4: best, with Ana.\nwalk is finished, with take 1 (chosen).\n"
+    expect retake("list Ana") == """
+      Ana (leaves Thu 15 Jan 2099 17:00)
+        jump  next take 1  not shot yet
+
+      1 move left to shoot with Ana.
+
+      Check these before anyone leaves, since a fault could still reopen finished moves:
+        Ana's markers   2 moves
+        the cameras     1 move
+        Tama's markers  1 move
+
+      """
+    for _ in 0..2 {
+      expect retake("use walk") == "walk is finished, with take 4.\n"
+    }
+
+    expect retake("use jump") == "jump is still to shoot.\n"
+    expect retake("use duel 1") == "duel is finished, with take 1 (chosen).\n"
+  })
+}
+
+test "a move keeps its choice when it's recast, or dropped and brought back" with scenarios {
+  with_log(three_walks_log, () => {
+    for arguments in ["use walk 1", "use walk 2", "move walk Tama", "drop walk"] {
+      _ = retake(arguments)
+    }
+
+    expect retake("move walk Ana")
+      == "walk is planned for Ana.\nwalk is finished, with take 2 (chosen).\n"
+  })
+}
+
+test "a choice needs a move that's wanted, and a take that it has" with scenarios {
+  with_log(three_walks_log, () => {
+    for number in ["0", "4", "9"] {
+      expect_error("use walk {number}", 1, "walk has no take {number}")
+    }
+
+    for number in ["1", ""] {
+      expect_error("use wlak {number}", 1, "no move is called wlak. Add one with `retake move`")
+      expect_error("use roll {number}", 1, "roll was dropped. Bring it back with `retake move`")
+    }
+
+    for number in ["one", "-1", "1.5", "99999999999999999999", "''"] {
+      expect run_command("amend walk {number} ok").exit_code == 2
+      expect run_command("use walk {number}").exit_code == 2
+    }
+  })
+}
+
+test "a take that's rejected or in doubt can't be chosen" with scenarios {
+  with_log(three_walks_log, () => {
+    for arguments in ["use walk 1", "amend walk 2 reject", "cameras fail"] { _ = retake(arguments) }
+    expect_error("use walk 2", 1, "walk take 2 can't be used, since it's rated reject")
+    expect_error("use walk 3", 1, "walk take 3 can't be used, since it's in doubt, by check 2")
+  })
+}
+
+test "a chosen take that goes bad is passed over, and used again once it's put right"
+    with scenarios {
+  with_log(three_walks_log, () => {
+    for arguments in ["use walk 2", "use duel 1"] { _ = retake(arguments) }
+    expect retake("cameras fail").contains("""
+        walk  doubt on takes 2, 3  falls back to take 1
+        duel  doubt on take 1      RESHOOT
+
+      """)
+    expect retake("show walk").ends_with("walk is finished, with take 1.\n")
+    expect retake("list Tama").contains("duel  next take 2  RESHOOT: doubt on take 1")
+    expect retake("amend-check 2 void").contains("walk  takes 2, 3 cleared  now uses take 2\n")
+    expect retake("amend walk 2 reject").ends_with("walk is finished, with take 3.\n")
+    expect retake("amend walk 2 ok").ends_with("walk is finished, with take 2 (chosen).\n")
+  })
+}
+
+test "whatever fails, a choice is saved whole or not at all" with scenarios {
+  command = each("use walk 2", "use walk")
+  with_log(three_walks_log, () => {
+    _ = retake("use walk 1")
+    check_all_or_nothing(command, reads: ["picks"])
+  })
+}
+
+test "a choice and another command at once act as if one ran after the other" with scenarios {
+  other = each("use walk 1", "use duel 1", "cameras fail", "drop walk")
+  with_log(three_walks_log, () => check_concurrent("use walk 2", other, reads: ["picks", "list"]))
+}

@@ -17,7 +17,8 @@ pub fn standing(stage: Stage, index: Size) -> Text {
   if move.is_dropped {
     "{move.name} is dropped.\n"
   } else if move.pick(stage.checks) is some(number) {
-    "{move.name} is finished, with take {number}.\n"
+    mark = if move.chosen == number { " (chosen)" } else { "" }
+    "{move.name} is finished, with take {number}{mark}.\n"
   } else {
     "{move.name} is still to shoot.\n"
   }

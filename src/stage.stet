@@ -117,6 +117,8 @@ pub type Refusal =
   | unknown_move(Text)
   | dropped_move(Text)
   | unknown_take(move: Text, number: Int)
+  | rejected_take(move: Text, number: Size)
+  | doubted_take(move: Text, number: Size, check_number: Int)
   | unknown_check(Text)
   | refit_of_cameras
   | performer_for_cameras
@@ -287,6 +289,24 @@ pub fn Stage.amend_take(
   cast = if performers.is_empty() { recorded.cast } else { @cast(performers) }
   position = if after is some(typed) { @position_after(typed) } else { recorded.position }
   @moves[index].amend_take(number, rating, cast, position)
+}
+
+// Chooses the take to use for a move, or clears its choice. A take that couldn't be the pick is
+// refused, so that it doesn't replace a choice that could.
+pub fn Stage.choose_take(edit self, index: Size, number: Size?) {
+  require index < @moves.size
+
+  move = @moves[index]
+  if move.is_dropped { fail Refusal.dropped_move(move.name) }
+  if number is some(chosen) {
+    recorded = move.takes.get(chosen - 1) else fail Refusal.unknown_take(move.name, chosen)
+    if not recorded.rating.is_approved { fail Refusal.rejected_take(move.name, chosen) }
+    if recorded.fault(@checks) is some(fault) {
+      fail Refusal.doubted_take(move.name, chosen, fault + 1)
+    }
+  }
+
+  @moves[index].choose(number)
 }
 
 pub spec fn Stage.can_log(self, equipment: Equipment, finding: Finding) -> Bool {
