@@ -326,11 +326,11 @@ fn Model.schedule(self, start: Int) -> List<Text> {
 }
 
 fn Model.picks(self) -> List<Text> {
-  lines = @wanted(none)
-    .filter_map(move => @pick(move))
-    .map(
-      shot => "{shot.move.name} take {shot.number} {shot.rating.name} {shot.calibrations_text()}"
-    )
+  lines = @wanted(none).filter_map(move => @pick(move)).map(shot => {
+    row = "{shot.move.name} take {shot.number} {shot.rating.name} {shot.calibrations_text()}"
+    if @is_chosen(shot) { "{row} chosen" } else { row }
+  })
+
   lines + ["{moves_text(lines.size)} finished."]
 }
 

@@ -1065,6 +1065,26 @@ test "a chosen take is used until the choice is cleared, and its checks are the 
   })
 }
 
+test "picks marks a chosen take in a last column, but not the take that stands in for one"
+    with scenarios {
+  with_log(three_walks_log, () => {
+    _ = retake("use walk 1")
+    expect retake("picks") == """
+      walk  take 1  ok    cameras unchecked, Ana unchecked           chosen
+      duel  take 1  best  cameras #1, Ana unchecked, Tama unchecked
+      2 moves finished.
+
+      """
+    for arguments in ["use duel 1", "amend walk 1 reject"] { _ = retake(arguments) }
+    expect retake("picks") == """
+      walk  take 3  best  cameras #1, Ana unchecked
+      duel  take 1  best  cameras #1, Ana unchecked, Tama unchecked  chosen
+      2 moves finished.
+
+      """
+  })
+}
+
 test "a move keeps its choice when it's recast, or dropped and brought back" with scenarios {
   with_log(three_walks_log, () => {
     for arguments in ["use walk 1", "use walk 2", "move walk Tama", "drop walk"] {

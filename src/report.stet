@@ -293,6 +293,7 @@ pub fn picks(stage: Stage) -> Text {
       "take {recorded.number}",
       recorded.rating.name,
       calibrations_text(stage, recorded),
+      if move.chosen == recorded.number { "chosen" } else { "" },
     ])
   }
 

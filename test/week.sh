@@ -44,3 +44,18 @@ test "$(grep -c 'RESHOOT$' out)" -eq 80
 "$PROGRAM" take m2 best --after 0 | grep -qx 'm2 is finished, with take 4.'
 "$PROGRAM" amend m2 4 best --after 2 > out
 grep -q "in doubt, by check 2" out
+
+# Two terminals choose takes at once, and no choice is lost.
+choose_all() {
+  for move in "$@"; do
+    number=$(sed -n "s/^m$move take \([123]\): ok.*/\1/p" second)
+    "$PROGRAM" use "m$move" "$number" > /dev/null
+  done
+}
+
+choose_all $(seq 1 5 400) & first=$!
+choose_all $(seq 2 5 400)
+wait $first
+timeout 5 "$PROGRAM" picks > out
+test "$(grep -c '  chosen$' out)" -eq 160
+test "$(grep -c ' $' out)" -eq 0
