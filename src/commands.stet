@@ -7,7 +7,9 @@ import ./hours { hours_of }
 import ./moves { Minutes, Rating }
 import ./names { Name }
 import ./report
-import ./stage { Refusal, Stage, amends_no_take, keeps_minutes, keeps_moves, keeps_places }
+import ./stage {
+  Refusal, Stage, amends_no_take, keeps_choices, keeps_minutes, keeps_moves, keeps_places,
+}
 import ./stage_time
 
 pub type Command =
@@ -111,6 +113,9 @@ pub fn apply(edit stage: Stage, command: Command, now: Moment) -> Text {
   claim if command is not :minutes(_, none) { stage.usual_minutes == old stage.usual_minutes }
   claim if command is not :minutes(_, some(_)) { keeps_minutes(old stage.moves, stage.moves) }
 
+  // A choice stands until that move's next `use`.
+  claim if command is not :use(_, _) { keeps_choices(old stage.moves, stage.moves) }
+
   claim stage.has_distinct_names()
   claim if fails or not command.changes_stage() { identical(stage, old stage) }
 
@@ -162,6 +167,7 @@ pub fn apply(edit stage: Stage, command: Command, now: Moment) -> Text {
     :use(move, number) => {
       index = stage.move_index(move)
       stage.choose_take(index, number)
+      prove is_effect(command, old stage, stage, now)
       report.standing(stage, index)
     }
     :hours(date, times) => {

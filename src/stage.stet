@@ -6,7 +6,9 @@ import unicode
 import ./checks { Check, Equipment, Finding, keeps_checks, keeps_equipment, keeps_findings }
 import ./effects { sets_departure }
 import ./hours { Hours }
-import ./moves { Minutes, Move, Rating, keeps_positions, keeps_ratings_and_casts, keeps_takes }
+import ./moves {
+  Minutes, Move, Rating, is_usable, keeps_positions, keeps_ratings_and_casts, keeps_takes,
+}
 import ./names {
   Cast, Name, are_distinct, cast_of, find_repeat, is_name, is_named_by, is_same_name,
 }
@@ -57,6 +59,9 @@ pub type Stage {
     @usual_minutes == old @usual_minutes and keeps_minutes(old @moves, @moves)
   }
 
+  // So does a choice, even while its take is rejected or in doubt.
+  claim every method except [choose_take] { keeps_choices(old @moves, @moves) }
+
   // Whatever is refused changes nothing.
   claim every method {
     if fails { identical(self, old self) }
@@ -91,6 +96,13 @@ pub spec fn keeps_places(before: [Move], after: [Move]) -> Bool {
 pub spec fn keeps_minutes(before: [Move], after: [Move]) -> Bool {
   every index, move in after {
     if index < before.size { move.minutes == before[index].minutes } else { move.minutes is none }
+  }
+}
+
+// Each move has the choice that it had, and a new one has none.
+pub spec fn keeps_choices(before: [Move], after: [Move]) -> Bool {
+  every index, move in after {
+    if index < before.size { move.chosen == before[index].chosen } else { move.chosen is none }
   }
 }
 
@@ -295,6 +307,18 @@ pub fn Stage.amend_take(
 // refused, so that it doesn't replace a choice that could.
 pub fn Stage.choose_take(edit self, index: Size, number: Size?) {
   require index < @moves.size
+  claim succeeds
+    == (not @moves[index].is_dropped
+      and if number is some(chosen) {
+        1 <= chosen <= @moves[index].takes.size
+          and is_usable(@moves[index].takes[chosen - 1], @checks)
+      })
+
+  // Nobody is told that they've chosen a take while another is used, and no other pick changes.
+  claim if succeeds and number is not none { @moves[index].pick(@checks) == number }
+  claim every other in 0..@moves.size {
+    other == index or @moves[other].pick(@checks) == (old @moves)[other].pick(old @checks)
+  }
 
   move = @moves[index]
   if move.is_dropped { fail Refusal.dropped_move(move.name) }
