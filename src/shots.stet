@@ -134,6 +134,7 @@ pub fn in_order(stage: Stage) -> List<Size> {
       any earlier in 0..at { groups[earlier].moves.has(index) }
     }
 
+    // No move of the groups so far has been left out.
     invariant every earlier in 0..at {
       every index in groups[earlier].moves { order.has(index) }
     }
