@@ -35,6 +35,25 @@ The last command prints:
 Once the cameras are recalibrated, log `retake cameras pass` and carry on. Before anyone goes home,
 `retake list Tama` says what is left for them, and which checks are still worth making.
 
+## Choosing a take
+
+A move's pick is its best rated take that is free of doubt, and the highest numbered of equals. If
+the director prefers another, choose it, and leave the ratings as they are:
+
+    retake use walk 1                         # walk is finished, with take 1 (chosen).
+    retake use walk                           # clears the choice
+
+The choice stands until you choose again or clear it, even if a better take is logged, or the move
+is recast, or dropped and brought back. `picks` marks it `chosen`, and the checks still worth making
+go by it.
+
+Only an approved take that is free of doubt can finish a move, so `use` refuses one that's rejected
+or in doubt. If the chosen take is rejected or put in doubt later, the move falls back to the pick
+that it would have with no choice, or is shot again, and nothing says `chosen`. The choice is kept,
+and applies again if a correction puts that take right.
+
+Older logs open with nothing chosen. Earlier versions refuse a log while it has a choice in it.
+
 ## Will it fit?
 
 Say when the stage can shoot, how long moves take, and who comes late. Each replaces what it set
@@ -125,13 +144,14 @@ command removes or renames a performer. So watch for these:
 | `refit PERFORMER REASON` | Logs a marker refit as `routine` or `slipped`. Both count as a good check from then on, and `slipped` also as a failed one for the takes before it. |
 | `amend MOVE NUMBER RATING [PERFORMER...] [--after N]` | Corrects a take's rating, and its cast or its place if you give one. |
 | `amend-check NUMBER RESULT [PERFORMER]` | Corrects a check to `pass`, `fail`, `routine`, `slipped` or `void`. Name a performer to give them a marker check or a refit. |
+| `use MOVE [NUMBER]` | Chooses the take to use for a move, which has to be approved and free of doubt. With no number, it clears the choice. |
 | `hours DATE [FROM TO]...` | Sets that day's stretches of stage time, in order. With no times, it clears the day. |
 | `minutes N [MOVE]` | Sets how long a move takes to shoot, all takes included, from 1 to 600. With no move, it sets that for every move without its own, which starts as 5. |
 | `arrives NAME DATE TIME` | Sets when a performer arrives. Anyone without an arrival is here from the start. |
 | `list [PERFORMER]` | Prints the remaining shots, grouped by cast, earliest departure first. |
 | `schedule [DATE TIME]` | Prints a timetable for the remaining shots, and those that won't fit, from now or as if it were the given time. |
 | `show MOVE` | Prints a move's takes, with their calibrations and any doubt. |
-| `picks` | Prints the take to use for each finished move: the best rated that is free of doubt, and the highest numbered of equals. |
+| `picks` | Prints the take to use for each finished move: the chosen one if it's approved and free of doubt, or else the best rated that is, and the highest numbered of equals. |
 | `checks` | Prints every check and refit, with its number. |
 
 It exits with 1 if it refuses a command, 2 for a wrong command line, 3 if the log can't be read or
@@ -157,11 +177,15 @@ What a command does to the log:
   gives two moves, or two performers, the same name.
 - `hours`, `minutes` and `arrives` each replace just the setting that they name, with what was given.
   They change no take, check, cast or departure, and no other command changes a setting.
+- `use` sets or clears just the choice of the move that it names, and a take that it accepts becomes
+  that move's pick. It changes no take, no check and no other move's pick. No other command changes
+  a choice, and a new move has none.
 - A command is refused exactly when it names an unknown performer, move, take or check, plans a move
-  with no cast, logs a take of a dropped move, refits the cameras, gives a camera check to a
-  performer, gives an impossible time, gives hours that don't pair up in order or minutes that
-  aren't a whole number from 1 to 600, or asks for a schedule with no stage hours. So no setting gets
-  any other command refused. A refused command changes nothing.
+  with no cast, names a dropped move in `take` or `use`, chooses a take that's rejected or in doubt,
+  refits the cameras, gives a camera check to a performer, gives an impossible time, gives hours
+  that don't pair up in order or minutes that aren't a whole number from 1 to 600, or asks for a
+  schedule with no stage hours. So no setting gets any other command refused. A refused command
+  changes nothing.
 - A change is answered only after its save has succeeded, and a command that only prints never writes.
 
 What is worked out from the log, going by each take's place, however late it was logged or amended:
@@ -170,8 +194,9 @@ What is worked out from the log, going by each take's place, however late it was
   that take, with no good check of the same equipment between the take and the fault. Logging
   another check never lifts doubt.
 - A take's calibration is the last good check or refit of that equipment before it.
-- A move has a take to use exactly when it has an approved take that is free of doubt. The one
-  picked is the best rated of those, and the highest numbered of equals.
+- A move has a take to use exactly when it has an approved take that is free of doubt, whatever is
+  chosen. The one picked is always one of those. It's the chosen take if that's among them, or else
+  the best rated, and the highest numbered of equals.
 - The remaining shots are exactly the unfinished moves that haven't been dropped, each once, under
   its cast. No other cast is listed, and they are in order of their earliest departures.
 - The checks still worth making include the cameras, and the markers of everyone who is still here,
@@ -193,6 +218,7 @@ The schedule that is worked out, from any starting time:
 A log that was edited by hand is refused, with exit code 3, and left as it is, if:
 
 - a move's takes aren't numbered 1, 2, 3 and so on, or a take comes after more checks than there are;
+- a move's choice isn't one of its takes;
 - a cast, a check or an arrival has someone who isn't a performer, spelled exactly as in `departures`;
 - a name is blank or has control characters, or two moves or two performers have names that match;
 - the cameras were refitted;
@@ -209,11 +235,12 @@ later takes would then fall among the wrong checks. Use `amend-check NUMBER void
   take these as given.
 - **All of the printed text.** That includes the doubt, fallbacks and reshoots that a check reports,
   which shots are on one performer's list, the calibrations shown, how many moves wait for each
-  check, and the warnings about new names and finished moves. It also includes the timetable's rows,
-  the time that it starts from, and when the `WON'T FIT` line appears and what it counts. On
-  generated days with four moves and three performers, every command's answer is compared with an
-  independent model's, apart from its spacing. The model replays each day as if every take had been
-  logged on time, and every check for the right performer, and it schedules a minute at a time.
+  check, and the warnings about new names and finished moves. It also includes the `chosen` marks,
+  that the checks still worth making go by the chosen take, the timetable's rows, the time that it
+  starts from, and when the `WON'T FIT` line appears and what it counts. On generated days with four
+  moves and three performers, every command's answer is compared with an independent model's, apart
+  from its spacing. The model replays each day as if every take had been logged on time, and every
+  check for the right performer, and it schedules a minute at a time.
 - **Speed.** A week of 600 moves is scheduled through the built program.
 - **Saving the log:** that the file holds what the command did, whole, after a power cut or when two
   operators log at once. The tests cut the power during each kind of change, and run commands at
