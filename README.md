@@ -160,7 +160,9 @@ failing disk, look at `show` or `checks` before you log the same thing again.
 
 ## What is proved
 
-The proofs cover every command that runs to its end. They don't rule out a crash.
+The proofs cover what a command does to the log once it's loaded, and what is worked out from it.
+Loading and saving the right contents, and printing the right answer, are only tested (see "What is
+only tested"). The proofs don't rule out a crash.
 
 What a command does to the log:
 
@@ -180,29 +182,34 @@ What a command does to the log:
 - `use` sets or clears just the choice of the move that it names, and a take that it accepts becomes
   that move's pick. It changes no take, no check and no other move's pick. No other command changes
   a choice, and a new move has none.
-- A command is refused exactly when it names an unknown performer, move, take or check, plans a move
-  with no cast, names a dropped move in `take` or `use`, chooses a take that's rejected or in doubt,
-  refits the cameras, gives a camera check to a performer, gives an impossible time, gives hours
-  that don't pair up in order or minutes that aren't a whole number from 1 to 600, or asks for a
-  schedule with no stage hours. So no setting gets any other command refused. A refused command
-  changes nothing.
+- A refused command (exit code 1) changes nothing. A command is refused exactly when it:
+  - needs a performer, move, take or check that isn't in the log;
+  - plans a move with no cast, or names a dropped move in `take` or `use`;
+  - chooses a take that's rejected or in doubt;
+  - corrects a camera check to a refit, or gives it to a performer;
+  - gives an impossible time, hours that don't pair up in order, or minutes that aren't a whole
+    number from 1 to 600;
+  - or asks for a schedule with no stage hours.
+- Hours, minutes and arrivals never stop anything from being logged.
 - A change is answered only after its save has succeeded, and a command that only prints never writes.
 
-What is worked out from the log, going by each take's place, however late it was logged or amended:
+What is worked out from the log. It goes by each take's place among the checks, however late the
+take was logged or amended. A good check is a pass, or either kind of refit:
 
 - A take is in doubt exactly when a fault was found in the cameras, or in the markers of someone in
   that take, with no good check of the same equipment between the take and the fault. Logging
   another check never lifts doubt.
-- A take's calibration is the last good check or refit of that equipment before it.
-- A move has a take to use exactly when it has an approved take that is free of doubt, whatever is
-  chosen. The one picked is always one of those. It's the chosen take if that's among them, or else
-  the best rated, and the highest numbered of equals.
+- A take's calibration is the last good check before it, for the cameras and for each performer.
+- A move is finished exactly when it has an approved take that is free of doubt, whatever is chosen.
+  Its pick is always such a take: the chosen one if that qualifies, or else the best rated, and the
+  highest numbered of equals.
 - The remaining shots are exactly the unfinished moves that haven't been dropped, each once, under
   its cast. No other cast is listed, and they are in order of their earliest departures.
-- The checks still worth making include the cameras, and the markers of everyone who is still here,
-  wherever one fault could reopen a move. For one performer, that covers the moves planned for them.
-  Their own markers are included whenever a fault in them could reopen any move, even after their
-  departure time. That no needless check is included isn't proved.
+- If failing the next check of the cameras could reopen a move, they're among the checks still worth
+  making. So are the markers of anyone whose departure time hasn't come, on the same condition. One
+  performer's list promises this only for the moves that are planned for them.
+- A performer's own list has their markers if failing their next check could reopen any move, even
+  after their departure time. It isn't proved, of either list, that every check on it is needed.
 
 The schedule that is worked out, from any starting time:
 
@@ -242,6 +249,7 @@ later takes would then fall among the wrong checks. Use `amend-check NUMBER void
   from its spacing. The model replays each day as if every take had been logged on time, and every
   check for the right performer, and it schedules a minute at a time.
 - **Speed.** A week of 600 moves is scheduled through the built program.
-- **Saving the log:** that the file holds what the command did, whole, after a power cut or when two
-  operators log at once. The tests cut the power during each kind of change, and run commands at
-  the same time, including a week of 1,200 takes through the built program.
+- **Loading and saving the log:** that a command starts from all that the file holds, and that the
+  file then holds what the command did, whole, even after a power cut or when two operators log at
+  once. The tests cut the power during each kind of change, and run commands at the same time,
+  including a week of 1,200 takes through the built program.
