@@ -1151,3 +1151,55 @@ test "a choice and another command at once act as if one ran after the other" wi
   other = each("use walk 1", "use duel 1", "cameras fail", "drop walk")
   with_log(three_walks_log, () => check_concurrent("use walk 2", other, reads: ["picks", "list"]))
 }
+
+// Ana shot walk, and then the cameras and her markers were logged as passing.
+const passed_checks_log = `
+  {
+    "departures": { "Ana": "2099-01-15T04:00:00.000Z", "Tama": "2099-01-12T23:30:00.000Z" },
+    "moves": [
+      { "name": "walk", "cast": ["Ana"], "is_dropped": false, "takes": [
+        { "number": 1, "rating": "best", "cast": ["Ana"], "position": 0, "at": "2027-01-06T21:00:00.000Z" }
+      ] }
+    ],
+    "checks": [
+      { "equipment": "cameras", "finding": "passed", "at": "2027-01-06T21:00:00.000Z" },
+      { "equipment": { "markers": "Ana" }, "finding": "passed", "at": "2027-01-06T21:00:00.000Z" }
+    ]
+  }
+  `
+
+test "a fault that follows a pass, with no take between, says which check shields the takes"
+    with scenarios {
+  with_log(passed_checks_log, () => {
+    expect retake("cameras fail") == """
+      Check 3: the cameras FAILED.
+      New takes with the cameras are in doubt until a good check is logged.
+      This doesn't reach takes before check 1. If that check was wrong, use amend-check.
+
+      """
+    expect retake("amend-check 1 fail").contains("walk  doubt on take 1  RESHOOT")
+  })
+}
+
+test "a routine refit shields a dropped move's rejected take too, past a void check"
+    with scenarios {
+  with_stage(() => {
+    for arguments in [
+      "take walk reject",
+      "drop walk",
+      "refit Ana routine",
+      "take haka ok",
+      "markers Ana pass",
+      "amend-check 2 void",
+    ] {
+      _ = retake(arguments)
+    }
+
+    expect retake("refit Ana slipped") == """
+      Check 3: Ana's markers had SLIPPED, and were refitted.
+      This doesn't reach takes before check 1. If that check was wrong, use amend-check.
+
+      """
+    expect retake("refit Ana slipped") == "Check 4: Ana's markers had SLIPPED, and were refitted.\n"
+  })
+}
