@@ -377,6 +377,24 @@ fn Model.check_answer(self, before: Model, index: Size) -> List<Text> {
     + @warning(left, @clock * 60)
 }
 
+// The line that ends the answer to a fault in this equipment, if one is logged now. It goes through
+// the day, and counts the takes with that equipment on each side of its latest check.
+fn Model.shield_line(self, person: Person?) -> List<Text> {
+  var latest: Size? = none, earlier = 0, later = 0
+  for event in @events {
+    match event {
+      :shot(index) => if @takes[index].equipment().has(person) { later += 1 }
+      :checked(index) => if @checks[index].person == person and @checks[index].result is not :void {
+        (latest, earlier, later) = (index, earlier + later, 0)
+      }
+    }
+  }
+
+  index = latest else return []
+  if @checks[index].result is :fail | :slipped or earlier == 0 or later > 0 { return [] }
+  ["This doesn't reach takes before check {index + 1}. If that check was wrong, use amend-check."]
+}
+
 // Says which of a move's takes a check has put in doubt or cleared, if any, and what to use now.
 fn Model.change_line(self, before: Model, move: MoveName) -> Text? {
   was_sound = before.takes_of(move).map(shot => shot.faults.is_empty())
@@ -526,6 +544,7 @@ fn Model.follow(edit self, edit stage: Stage, step: Step) {
       @checks.push(ModelCheck { person, result, hour: @clock })
       @mark_takes()
       var answer = @check_answer(before, @checks.size - 1)
+      if result is :fail | :slipped { answer += before.shield_line(person) }
       if person is some(who)
           and result is :fail | :slipped
           and @takes.all(shot => not shot.cast.has(who)) {
