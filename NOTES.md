@@ -72,6 +72,8 @@
 - A dropped move can't have new takes, even late ones.
 - `amend-check` answers in its usual form when it gives a check away. It doesn't add `No take has
   Anna in it.`, or say that the old owner's new takes will be in doubt.
+- Whether a take is before or after a check, for `This doesn't reach takes before check 1.`, goes by
+  its place and its real cast. `amend-check` never gives that line.
 - `minutes` refuses any number but a whole one from 1 to 600 with exit code 1. A word there, a date
   or a time that can't be read, or a date with no time for `schedule`, is a wrong command line.
 - Two stretches can't touch, since each time has to be later than the last. None runs past midnight.

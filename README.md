@@ -114,6 +114,22 @@ If you've already logged checks that really came after the late one, void those 
 one, and then those again, in their true order. Then move every take that was shot after the late
 one, by the new check numbers.
 
+## Mistyping a check
+
+A mistyped check can't be told from a true one. So `cameras pass` shields the takes before it, even
+if you meant `fail` and type that straight afterwards. Correct the check itself:
+
+    retake amend-check 1 fail
+
+When `cameras`, `markers` or `refit` logs a fault, it looks at that equipment's previous check,
+ignoring void ones. If that's a pass or a routine refit, with some take that used the equipment
+before it and none after, the answer ends with:
+
+    This doesn't reach takes before check 1. If that check was wrong, use amend-check.
+
+Takes of any rating count, even of dropped moves. Once a take with that equipment has followed the
+mistyped check, there's no such hint.
+
 ## Naming the wrong person
 
 If you logged a marker check or a refit for the wrong performer, give it to the right one:

@@ -71,7 +71,7 @@ pub spec fn is_doubted(checks: [Check], cast: [Text], position: Int) -> Bool {
 }
 
 // Returns the index of the last check of this equipment before `position`.
-fn previous_check(checks: [Check], equipment: Equipment, position: Size) -> Size? {
+pub fn previous_check(checks: [Check], equipment: Equipment, position: Size) -> Size? {
   require position <= checks.size
 
   checks[..position].find_last_where(check => check.is_of(equipment))

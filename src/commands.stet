@@ -219,6 +219,7 @@ fn log_check(edit stage: Stage, equipment: Equipment, finding: Finding, now: Mom
   report.logged_check(stage, index)
     + report.consequences(before, stage, now)
     + report.no_take_warning(stage, index)
+    + report.shield_warning(stage, index)
 }
 
 pub fn explain(refusal: Refusal) -> Text {

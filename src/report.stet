@@ -215,6 +215,12 @@ pub fn no_take_warning(stage: Stage, index: Size) -> Text {
   if has_take { "" } else { "No take has {performer} in it.\n" }
 }
 
+// A fault that follows a good check with no take between may have been typed to correct that check.
+pub fn shield_warning(stage: Stage, index: Size) -> Text {
+  shield = shots.shielding_check(stage, index) else return ""
+  "This doesn't reach takes before check {shield + 1}. If that check was wrong, use amend-check.\n"
+}
+
 // Returns the takes that are in doubt by the checks `after`, but weren't by those `before`.
 fn newly_doubted(move: Move, before: [Check], after: [Check]) -> List<Take> {
   move.takes.filter(

@@ -1,5 +1,5 @@
 // The shots that remain, grouped by cast, in the order in which to shoot them.
-import ./checks { Check, Equipment, affects, is_checked_since }
+import ./checks { Check, Equipment, affects, casts_doubt, is_checked_since, previous_check }
 import ./moves { Move, Take, has_usable_take, is_usable }
 import ./names { Cast }
 import ./stage { Stage }
@@ -219,4 +219,35 @@ pub fn awaiting_checks(stage: Stage, performer: Text?, now: Moment) -> List<Equi
   claim every move in stage.moves { warns_of_every_risk(result, stage, move, performer, now) }
 
   stage.moves.flat_map(move => awaited_by(stage, move, performer, now))
+}
+
+// Returns the index of the pass or routine refit that stands between the fault at `index` and every
+// take with that equipment, if there are any. If it was mistyped, they only seem to be sound.
+pub fn shielding_check(stage: Stage, index: Size) -> Size? {
+  require index < stage.checks.size
+
+  // Nobody is told that a fault misses a take when it doesn't.
+  claim if result is not none {
+    every move in stage.moves {
+      every recorded in move.takes {
+        not casts_doubt(stage.checks, index, recorded.cast, recorded.position)
+      }
+    }
+  }
+
+  check = stage.checks[index]
+  if not check.finding.is_fault { return none }
+  previous = try previous_check(stage.checks, check.equipment, index)
+  if stage.checks[previous].finding.is_fault { return none }
+
+  var has_take = false
+  for move in stage.moves {
+    for recorded in move.takes {
+      if check.equipment is :markers(performer) and not recorded.cast.has(performer) { continue }
+      if recorded.position > previous { return none }
+      has_take = true
+    }
+  }
+
+  if has_take { previous } else { none }
 }
