@@ -1203,3 +1203,10 @@ test "a routine refit shields a dropped move's rejected take too, past a void ch
     expect retake("refit Ana slipped") == "Check 4: Ana's markers had SLIPPED, and were refitted.\n"
   })
 }
+
+test "the command that starts a log says so" with scenarios {
+  scenarios.run(main, autostart: false, () => {
+    expect retake("performer Ana 2099-01-14 10:00")
+      == "Started a new log in retake.json.\nNew performer: Ana leaves Wed 14 Jan 2099 10:00.\n"
+  })
+}
