@@ -1210,3 +1210,39 @@ test "the command that starts a log says so" with scenarios {
       == "Started a new log in retake.json.\nNew performer: Ana leaves Wed 14 Jan 2099 10:00.\n"
   })
 }
+
+test "a run says that it started a log exactly when it made the file, and names it as given"
+    with scenarios {
+  (option, file) = each(
+    ("", "retake.json"),
+    ("--file day.json", "day.json"),
+    ("-f './Māui day.json'", "./Māui day.json"),
+  )
+  scenarios.run(main, autostart: false, () => {
+    for arguments in [
+      "performer Ana 2027-09-26 02:30",
+      "cameras fail",
+      "hours 2099-01-13 11:00 12:00",
+      "list",
+      "performer Ana 2099-01-14 10:00",
+    ].repeat(2) + ["performer Tama 2099-01-14 10:00"] {
+      was_missing = read_file(file) is none
+      printed = run_command("{option} {arguments}").stdout
+      if was_missing and read_file(file) is not none {
+        expect printed.starts_with("Started a new log in {file}.\nNew performer: ")
+      } else {
+        expect not printed.contains("Started")
+      }
+    }
+
+    expect read_file(file) is not none
+  })
+}
+
+test "of several operators who find no log at once, just one is told that they started it"
+    with scenarios {
+  scenarios.run(main, autostart: false, () => {
+    answers = tasks.map([1, 2, 3, 4], number => retake("performer p{number} 2099-01-14 10:00"))
+    expect answers.count(answer => answer.starts_with("Started a new log")) == 1
+  })
+}
