@@ -8,6 +8,10 @@ retake.json in the working folder, or in the file that `--file` names. Times are
 Operators who share a log should all name the same file, or a symbolic link to it. A copy or a hard
 link becomes a separate log, which gives out the same take numbers.
 
+Only `performer` starts a log. When it does, its answer begins with `Started a new log in
+retake.json.`, or the name that `--file` gave. If you didn't expect that, you're in the wrong folder
+or have mistyped the name. Delete the new file, or later commands will go on using it.
+
 ## A morning on the stage
 
     retake performer Ana 2027-01-15 17:00     # who is here, and when they leave

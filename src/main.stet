@@ -32,7 +32,7 @@ fn load(saved: [u8]?, command: Command) -> Stage {
 
 // Returns the answer once the change is safely on the disk. Other runs wait meanwhile, so two
 // operators can't be given the same take number.
-fn run(log: Path, command: Command) -> Text {
+fn run(log: Path, log_name: Str, command: Command) -> Text {
   claim before io.update(path: path) { command.changes_stage() and path == log }
   claim if succeeds and command.changes_stage() { io.update returned _ }
   claim if command is :list(_) | :schedule(_) | :show(_) | :picks | :checks {
@@ -49,7 +49,8 @@ fn run(log: Path, command: Command) -> Text {
   var answer = ""
   io.update(log, saved => {
     var stage = load(saved, command)
-    answer = commands.apply(edit stage, command, now)
+    news = if saved is none { "Started a new log in {log_name}.\n" } else { "" }
+    answer = news + commands.apply(edit stage, command, now)
     "{json.pretty(json.encode(stage))}\n".into_bytes()
   })
 
@@ -72,7 +73,10 @@ fn main() -> u8 {
 
   options = cli.read<Options>("retake") catch e { return cli.report(e) }
   log: Path = options.file?.path() else "retake.json"
-  answer = run(log, options.command) catch e {
+
+  // A Path doesn't always print as it was typed.
+  log_name = options.file?.text() else "retake.json"
+  answer = run(log, log_name, options.command) catch e {
     return match e {
       Refusal(refusal) => report_error(1, commands.explain(refusal))
       NoLog(_) => report_error(

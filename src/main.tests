@@ -1217,6 +1217,7 @@ test "a run says that it started a log exactly when it made the file, and names 
     ("", "retake.json"),
     ("--file day.json", "day.json"),
     ("-f './Māui day.json'", "./Māui day.json"),
+    ("--file ././day.json", "././day.json"),
   )
   scenarios.run(main, autostart: false, () => {
     for arguments in [
