@@ -1080,6 +1080,7 @@ test "picks marks a chosen take in a last column, but not the take that stands i
       walk  take 3  best  cameras #1, Ana unchecked
       duel  take 1  best  cameras #1, Ana unchecked, Tama unchecked  chosen
       2 moves finished.
+      walk's chosen take 1 is rejected.
 
       """
   })
@@ -1131,10 +1132,13 @@ test "a chosen take that goes bad is passed over, and used again once it's put r
         duel  doubt on take 1      RESHOOT
 
       """)
-    expect retake("show walk").ends_with("walk is finished, with take 1.\n")
+    expect retake("show walk")
+      .ends_with("walk is finished, with take 1.\nwalk's chosen take 2 is in doubt.\n")
     expect retake("list Tama").contains("duel  next take 2  RESHOOT: doubt on take 1")
-    expect retake("amend-check 2 void").contains("walk  takes 2, 3 cleared  now uses take 2\n")
-    expect retake("amend walk 2 reject").ends_with("walk is finished, with take 3.\n")
+    expect retake("amend-check 2 void")
+      .contains("walk  takes 2, 3 cleared  now uses take 2 (chosen)\n")
+    expect retake("amend walk 2 reject")
+      .ends_with("walk is finished, with take 3.\nwalk's chosen take 2 is rejected.\n")
     expect retake("amend walk 2 ok").ends_with("walk is finished, with take 2 (chosen).\n")
   })
 }
@@ -1245,5 +1249,67 @@ test "of several operators who find no log at once, just one is told that they s
   scenarios.run(main, autostart: false, () => {
     answers = tasks.map([1, 2, 3, 4], number => retake("performer p{number} 2099-01-14 10:00"))
     expect answers.count(answer => answer.starts_with("Started a new log")) == 1
+  })
+}
+
+// The director chose Ana's second walk, which came after the cameras passed. Tama's haka is still
+// to shoot, in the one hour that the stage has.
+const chosen_walk_log = `
+  {
+    "departures": { "Ana": "2099-01-15T04:00:00.000Z", "Tama": "2099-01-12T23:30:00.000Z" },
+    "moves": [
+      { "name": "walk", "cast": ["Ana"], "is_dropped": false, "chosen": 2, "takes": [
+        { "number": 1, "rating": "ok", "cast": ["Ana"], "position": 0, "at": "2027-01-06T21:00:00.000Z" },
+        { "number": 2, "rating": "best", "cast": ["Ana"], "position": 1, "at": "2027-01-06T21:00:00.000Z" }
+      ] },
+      { "name": "haka", "cast": ["Tama"], "is_dropped": false, "takes": [] }
+    ],
+    "checks": [{ "equipment": "cameras", "finding": "passed", "at": "2027-01-06T21:00:00.000Z" }],
+    "hours": { "2099-01-13": [{ "from": "2099-01-12T22:00:00.000Z", "to": "2099-01-12T23:00:00.000Z" }] },
+    "usual_minutes": 5,
+    "arrivals": {}
+  }
+  `
+
+test "a check says that it has cost the director's choice, and a correction that it's back"
+    with scenarios {
+  with_log(chosen_walk_log, () => {
+    expect retake("cameras fail") == """
+      Check 2: the cameras FAILED.
+      New takes with the cameras are in doubt until a good check is logged.
+        walk  doubt on take 2  falls back to take 1
+
+      1 move left to shoot in all.
+      walk's chosen take 2 is in doubt.
+
+      """
+    expect retake("list Ana") == """
+      Nothing is left to shoot with Ana.
+      walk's chosen take 2 is in doubt.
+
+      Check these before anyone leaves, since a fault could still reopen finished moves:
+        Ana's markers  1 move
+
+      """
+    expect retake("amend-check 2 void") == """
+      Check 2: void (it was for the cameras).
+        walk  take 2 cleared  now uses take 2 (chosen)
+
+      1 move left to shoot in all.
+
+      """
+  })
+}
+
+test "a stand-in's list names a lost choice that they're in, after any move that won't fit"
+    with scenarios {
+  with_log(chosen_walk_log, () => {
+    for arguments in ["minutes 90", "cameras fail"] { _ = retake(arguments) }
+    expect not retake("list Tama").contains("chosen")
+    _ = retake("amend walk 2 reject Tama")
+    expect retake("list Tama")
+      .ends_with("1 move WON'T FIT in the schedule (90 min).\nwalk's chosen take 2 is rejected.\n")
+    expect retake("drop walk") == "walk is dropped.\n"
+    expect not retake("list").contains("chosen")
   })
 }
