@@ -204,6 +204,16 @@ fn Model.pick(self, move: MoveName) -> ModelTake? {
     else sound.last_where(shot => shot.rating is :ok)
 }
 
+// The lines for those of these moves that have a choice, but can't use it.
+fn Model.choice_lines(self, moves: [MoveName]) -> List<Text> {
+  moves.filter_map(move => {
+    shot = try @takes_of(move).first_where(other => @is_chosen(other))
+    if @pick(move) == shot { return none }
+    state = if shot.rating is :reject { "rejected" } else { "in doubt" }
+    "{move.name}'s chosen take {shot.number} is {state}."
+  })
+}
+
 // The moves that haven't been dropped, or those of them that need one performer.
 fn Model.wanted(self, performer: Person?) -> List<MoveName> {
   MoveName.all.filter(
@@ -276,9 +286,15 @@ fn Model.list(self, performer: Person?) -> List<Text> {
   left = @wanted(performer).filter(move => @pick(move) is none)
   count = if left.is_empty() { "Nothing is" } else { moves_text(left.size) }
   scope = if performer is some(who) { " with {who.name}" } else { "" }
+  theirs = @wanted(none).filter(
+    move => performer is not some(who)
+      or @casts[move].has(who)
+      or @takes_of(move).any(shot => @is_chosen(shot) and shot.cast.has(who))
+  )
   @shot_lines(left)
     + ["{count} left to shoot{scope}."]
     + @warning(left, @clock * 60)
+    + @choice_lines(theirs)
     + @reminder(performer)
 }
 
@@ -322,7 +338,11 @@ fn Model.schedule(self, start: Int) -> List<Text> {
   if not misfits.is_empty() { lines += ["These WON'T FIT:"] + then.shot_lines(misfits) }
   left = rows.size + misfits.size
   count = if left == 0 { "Nothing is" } else { moves_text(left) }
-  lines + ["{count} left to shoot."] + @warning(misfits, start) + then.reminder(none)
+  lines
+    + ["{count} left to shoot."]
+    + @warning(misfits, start)
+    + @choice_lines(@wanted(none))
+    + then.reminder(none)
 }
 
 fn Model.picks(self) -> List<Text> {
@@ -331,17 +351,18 @@ fn Model.picks(self) -> List<Text> {
     if @is_chosen(shot) { "{row} chosen" } else { row }
   })
 
-  lines + ["{moves_text(lines.size)} finished."]
+  lines + ["{moves_text(lines.size)} finished."] + @choice_lines(@wanted(none))
 }
 
-fn Model.standing(self, move: MoveName) -> Text {
-  if @dropped.has(move) { return "{move.name} is dropped." }
-  picked = @pick(move) else return "{move.name} is still to shoot."
-  if @is_chosen(picked) {
-    return "{move.name} is finished, with take {picked.number} (chosen)."
+fn Model.standing(self, move: MoveName) -> List<Text> {
+  if @dropped.has(move) { return ["{move.name} is dropped."] }
+  line = match @pick(move) {
+    none => "{move.name} is still to shoot."
+    some(shot) if @is_chosen(shot) => "{move.name} is finished, with take {shot.number} (chosen)."
+    some(shot) => "{move.name} is finished, with take {shot.number}."
   }
 
-  "{move.name} is finished, with take {picked.number}."
+  [line] + @choice_lines([move])
 }
 
 fn Model.check_lines(self) -> List<Text> {
@@ -375,6 +396,7 @@ fn Model.check_answer(self, before: Model, index: Size) -> List<Text> {
     + @shot_lines(left.filter(move => before.pick(move) is not none))
     + [total]
     + @warning(left, @clock * 60)
+    + @choice_lines(@wanted(none).filter(move => @change_line(before, move) is not none))
 }
 
 // The line that ends the answer to a fault in this equipment, if one is logged now. It goes through
@@ -417,7 +439,8 @@ fn Model.change_line(self, before: Model, move: MoveName) -> Text? {
     (_, some(number)) => "falls back to take {number}"
   }
 
-  "{move.name} {change} {outcome}"
+  mark = if @pick(move) is some(shot) and @is_chosen(shot) { " (chosen)" } else { "" }
+  "{move.name} {change} {outcome}{mark}"
 }
 
 // Runs a command line, and returns the lines that it prints, without blank ones or padding.
@@ -446,14 +469,12 @@ fn Model.expect_take(edit self, edit stage: Stage, line: Str, index: Size) {
   stand_in = if shot.cast == planned { "" } else { " (planned for {names(planned, " + ")})" }
   first = "{shot.move.name} take {shot.number}: {shot.rating.name}, with {names(shot.cast, " + ")}{stand_in}."
   if shot.faults.is_empty() {
-    expect printed == [first, @standing(shot.move)]
+    expect printed == [first] + @standing(shot.move)
   } else {
     expect shot.faults.any(
-      number => printed == [
-        first,
-        "It's in doubt, by check {number}: {@checks[number - 1].text()}.",
-        @standing(shot.move),
-      ]
+      number => printed
+        == [first, "It's in doubt, by check {number}: {@checks[number - 1].text()}."]
+          + @standing(shot.move)
     )
   }
 }
@@ -467,7 +488,7 @@ fn Model.expect_choice(edit self, edit stage: Stage, move: MoveName, nth: Nth?) 
     expect @run(edit stage, line) fails Refusal.dropped_move(_)
   } else if index is not some(at) {
     _ = @choices.swap_remove(move)
-    expect @run(edit stage, line) == [@standing(move)]
+    expect @run(edit stage, line) == @standing(move)
   } else if at == takes.size {
     expect @run(edit stage, line) fails Refusal.unknown_take(_, _)
   } else if takes[at].rating is :reject {
@@ -489,7 +510,7 @@ fn Model.follow(edit self, edit stage: Stage, step: Step) {
       _ = @dropped.swap_remove(move)
       (name, news) = introduce(move.name, "move", is_known: before.casts.has(move))
       var answer: List<Text> = ["{news}{move.name} is planned for {names(members(people), " + ")}."]
-      if @pick(move) is not none { answer.push(@standing(move)) }
+      if @pick(move) is not none { answer += @standing(move) }
       expect @run(edit stage, "move {name} {typed(people)}") == answer
     }
     :drop(move) => {
@@ -625,7 +646,7 @@ fn Model.follow(edit self, edit stage: Stage, step: Step) {
 fn Model.expect_history(self, edit stage: Stage, move: MoveName) {
   printed = @run(edit stage, "show {move.name}")
   takes = @takes_of(move)
-  expect printed.size == takes.size + 1 and printed.last() == @standing(move)
+  expect printed.size >= takes.size and printed[takes.size..] == @standing(move)
   for index, shot in takes {
     row = "take {shot.number} {shot.rating.name} {clock_text(shot.hour)} {shot.calibrations_text()}"
     if shot.faults.is_empty() {
@@ -636,8 +657,21 @@ fn Model.expect_history(self, edit stage: Stage, move: MoveName) {
   }
 }
 
+// Whatever the model says, a director's choice is never out of sight: it's either the take that's
+// used, or it's named by each command that they would look at.
+fn Model.expect_no_hidden_choice(self, edit stage: Stage) {
+  for move in copy stage.moves {
+    if move.is_dropped or move.pick(stage.checks) == move.chosen { continue }
+    named = "{move.name}'s chosen take {move.chosen else continue} is "
+    for line in ["list", "picks", "show {move.name}"] {
+      expect @run(edit stage, line).count(row => row.starts_with(named)) == 1
+    }
+  }
+}
+
 // Compares the commands that only print.
 fn Model.expect_views(self, edit stage: Stage) {
+  @expect_no_hidden_choice(edit stage)
   for move in MoveName.all { @expect_history(edit stage, move) }
   expect @run(edit stage, "picks") == @picks()
   expect @run(edit stage, "checks") == @check_lines()
@@ -713,4 +747,21 @@ test "the commands print what the model does, through a long and busy day" (seed
   set_time_limit(120s)
   var rng = random.new(seed)
   expect_day(List.filled_by(72, _ => busy_step(edit rng)))
+}
+
+// A busy day seldom spoils a choice, so this one starts with a choice for every move.
+test "the commands print what the model does, as chosen takes go bad and come right" (seed: u64) {
+  set_time_limit(120s)
+  var rng = random.new(seed), steps = List<Step>()
+  for move in MoveName.all {
+    steps.push(:shoot(move, draw(edit rng, Rating.all), none, none))
+  }
+
+  steps.push(:check(none, :pass))
+  for move in MoveName.all {
+    steps.push(:shoot(move, :ok, [draw(edit rng, Person.all)], none))
+    steps.push(:choose(move, 1))
+  }
+
+  expect_day(steps + List.filled_by(24, _ => busy_step(edit rng)))
 }
