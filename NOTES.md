@@ -1,10 +1,7 @@
 # Notes
 
 ## Open questions
-- Should `use` be able to force a take that's rejected or in doubt? Its ticket says that a choice
-  makes that take the pick and stands, but SPEC.md says that only an approved take free of doubt
-  finishes a move, and that a failed check falls back to another. For now SPEC.md wins (rules 4 and
-  14): `use` refuses such a take, and a choice that goes bad later is kept but passed over.
+None.
 
 ## Rules that must always hold
 1. A take number is never used twice within a move, and a logged take is never lost.
@@ -36,8 +33,11 @@
     anything from being logged.
 14. A move's pick is always approved and free of doubt. It's the chosen take whenever that is both.
     Otherwise, or with no choice, it's the best rated such take, and the highest numbered of equals.
+    `use` never forces a take that's rejected or in doubt.
 15. Only `use` changes a choice. Choosing or clearing never changes a take, a check, or another
     move's pick.
+16. Unless its move is dropped, a choice that's being passed over is always named by `list`, `picks`
+    and that move's `show`.
 
 ## Other rules
 - Either kind of refit counts as a good check from then on, and only a `slipped` one casts doubt on
@@ -87,5 +87,5 @@
 - `schedule DATE TIME` also goes by that time for who has left, and whose markers are worth checking.
   It still counts every take and check in the log, even those that were logged later.
 - `use MOVE` is refused for a dropped move too, so bring the move back to clear its choice.
-- A check's rows, such as `keeps take 1` and `now uses take 1`, go by the chosen take but don't say
-  `(chosen)`. Nothing shows a choice while it's being passed over.
+- `move` only says where a move stands if it's finished, so only then does it name a choice that's
+  being passed over. A check names one once, after the count, even if its row says `still to shoot`.

@@ -53,8 +53,16 @@ go by it.
 
 Only an approved take that is free of doubt can finish a move, so `use` refuses one that's rejected
 or in doubt. If the chosen take is rejected or put in doubt later, the move falls back to the pick
-that it would have with no choice, or is shot again, and nothing says `chosen`. The choice is kept,
-and applies again if a correction puts that take right.
+that it would have with no choice, or is shot again. The choice is kept, and applies again if a
+correction puts that take right. A check's row whose pick is the chosen take ends with `(chosen)`.
+
+While a choice is being passed over, and its move isn't dropped, answers have the line `walk's chosen
+take 2 is in doubt.` or `walk's chosen take 2 is rejected.` If it's both, it says rejected. It comes:
+
+- after any line that says that the move is finished, or still to shoot, as in `show` and `take`;
+- in `list`, `schedule` and `picks`, after the count and any `WON'T FIT` line, in the order of
+  planning. A performer's list has the moves that are planned for them, or whose chosen take they're in;
+- in the same place in the answer to a check or its correction, for just the moves in its rows.
 
 Older logs open with nothing chosen. Earlier versions refuse a log while it has a choice in it.
 

@@ -139,6 +139,18 @@ pub fn Move.pick(self, checks: [Check]) -> Size? {
   @best_rated(checks)
 }
 
+// Returns the chosen take if it's being passed over.
+pub fn Move.lost_choice(self, checks: [Check]) -> Take? {
+  require @fits(checks)
+
+  // A choice is either used or reported, and a take that could be used is never called lost.
+  claim if @chosen is some(number) { @pick(checks) == number or result == @takes[number - 1] }
+  claim if result is some(lost) { @chosen == lost.number and not is_usable(lost, checks) }
+
+  number = try @chosen
+  if @pick(checks) == number { none } else { @takes[number - 1] }
+}
+
 // Returns the number of the take that the ratings alone would pick.
 fn Move.best_rated(self, checks: [Check]) -> Size? {
   require @fits(checks)

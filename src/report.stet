@@ -11,16 +11,42 @@ import ./stage_time
 
 pub fn cast_text(cast: Cast) -> Text { cast.join(" + ") }
 
+// Says why a wanted move isn't using its chosen take, if it isn't.
+fn choice_warning(stage: Stage, move: Move) -> Text {
+  if move.is_dropped { return "" }
+  lost = move.lost_choice(stage.checks) else return ""
+  state = if lost.rating.is_approved { "in doubt" } else { "rejected" }
+  "{move.name}'s chosen take {lost.number} is {state}.\n"
+}
+
+// A performer is told of the moves that are planned for them, or whose chosen take they're in.
+fn choice_warnings(stage: Stage, performer: Text?) -> Text {
+  var text = ""
+  for move in stage.moves {
+    chosen = move.takes[(move.chosen else continue) - 1]
+    if performer is some(name) and not move.cast.has(name) and not chosen.cast.has(name) {
+      continue
+    }
+
+    text.add(choice_warning(stage, move))
+  }
+
+  text
+}
+
+fn pick_text(move: Move, number: Size) -> Text {
+  if move.chosen == number { "take {number} (chosen)" } else { "take {number}" }
+}
+
 // Says where a move stands.
 pub fn standing(stage: Stage, index: Size) -> Text {
   move = stage.moves[index]
   if move.is_dropped {
     "{move.name} is dropped.\n"
   } else if move.pick(stage.checks) is some(number) {
-    mark = if move.chosen == number { " (chosen)" } else { "" }
-    "{move.name} is finished, with take {number}{mark}.\n"
+    "{move.name} is finished, with {pick_text(move, number)}.\n" + choice_warning(stage, move)
   } else {
-    "{move.name} is still to shoot.\n"
+    "{move.name} is still to shoot.\n" + choice_warning(stage, move)
   }
 }
 
@@ -153,6 +179,7 @@ pub fn shot_list(stage: Stage, performer: Text?, now: Moment) -> Text {
 
   "{groups_text(stage, groups, now)}{total_left(groups)}{scope}.\n"
     + schedule_warning(stage, performer, now)
+    + choice_warnings(stage, performer)
     + check_reminder(stage, performer, now)
 }
 
@@ -173,6 +200,7 @@ pub fn timetable(stage: Stage, now: Moment) -> Text {
 
   "{text}{total_left(groups)}.\n"
     + misfit_warning(stage, planned.misfits)
+    + choice_warnings(stage, none)
     + check_reminder(stage, none, now)
 }
 
@@ -228,16 +256,16 @@ fn newly_doubted(move: Move, before: [Check], after: [Check]) -> List<Take> {
   )
 }
 
-fn pick_change(was: Size?, picked: Size?, has_new_doubt: Bool) -> Text {
+fn pick_change(move: Move, was: Size?, picked: Size?, has_new_doubt: Bool) -> Text {
   number = picked else return if was is none { "still to shoot" } else { "RESHOOT" }
   verb = if was == picked { "keeps" } else if has_new_doubt { "falls back to" } else { "now uses" }
-  "{verb} take {number}"
+  "{verb} {pick_text(move, number)}"
 }
 
 // Says what a change to the checks has done: which takes it put in doubt or cleared, which takes
 // their moves now use, and which have to be shot again. Both stages have the same moves and takes.
 pub fn consequences(before: Stage, after: Stage, now: Moment) -> Text {
-  var rows = List<List<Text>>(), reopened = Set<Size>()
+  var rows = List<List<Text>>(), reopened = Set<Size>(), lost_choices = ""
   for index, move in after.moves {
     if move.is_dropped { continue }
     doubted = newly_doubted(move, before.checks, after.checks)
@@ -251,9 +279,10 @@ pub fn consequences(before: Stage, after: Stage, now: Moment) -> Text {
     rows.push([
       "  {move.name}",
       changes.join("; "),
-      pick_change(was, picked, not doubted.is_empty()),
+      pick_change(move, was, picked, not doubted.is_empty()),
     ])
     if was is not none and picked is none { _ = reopened.add(index) }
+    lost_choices.add(choice_warning(after, move))
   }
 
   if rows.is_empty() { return "" }
@@ -262,6 +291,7 @@ pub fn consequences(before: Stage, after: Stage, now: Moment) -> Text {
   total = total_left(groups) + if groups.is_empty() { "" } else { " in all" }
   "{table_text(rows)}\n{groups_text(after, only_moves(groups, reopened), now)}{total}.\n"
     + schedule_warning(after, none, now)
+    + lost_choices
 }
 
 // Names the good checks that a take was shot under, as in "cameras #3, Ana #5".
@@ -304,6 +334,7 @@ pub fn picks(stage: Stage) -> Text {
   }
 
   "{table_text(rows)}{rows.size.with_noun("move", "moves")} finished.\n"
+    + choice_warnings(stage, none)
 }
 
 pub fn check_history(stage: Stage) -> Text {
