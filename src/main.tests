@@ -1313,3 +1313,11 @@ test "a stand-in's list names a lost choice that they're in, after any move that
     expect not retake("list").contains("chosen")
   })
 }
+
+test "an earlier departure says that a move no longer fits" with scenarios {
+  with_log(chosen_walk_log, () => {
+    expect retake("performer Tama 2099-01-13 11:02")
+      == "Tama leaves Tue 13 Jan 2099 11:02.\n1 move WON'T FIT in the schedule (5 min).\n"
+    expect retake("performer Tama 2099-01-13 11:05") == "Tama leaves Tue 13 Jan 2099 11:05.\n"
+  })
+}
