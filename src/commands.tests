@@ -501,6 +501,14 @@ fn Model.expect_choice(edit self, edit stage: Stage, move: MoveName, nth: Nth?) 
   }
 }
 
+// Runs a command that sets a time, as the model already has. Its answer has to end with the warning
+// that `list` now gives, if there is one.
+fn Model.expect_setting(self, edit stage: Stage, line: Str, answer: Text) {
+  printed = @run(edit stage, line)
+  warning = @run(edit stage, "list").filter(row => row.contains("WON'T FIT"))
+  expect printed == [answer] + warning
+}
+
 // Takes a step in the model and on the stage, and then saves the stage and reads it back.
 fn Model.follow(edit self, edit stage: Stage, step: Step) {
   before = copy self
@@ -520,8 +528,8 @@ fn Model.follow(edit self, edit stage: Stage, step: Step) {
     :leave(person, hour) => {
       @hours[person] = hour
       (name, news) = introduce(person.name, "performer", is_known: before.hours.has(person))
-      expect @run(edit stage, "performer {name} 2027-01-12 0{hour}:00")
-        == ["{news}{person.name} leaves {clock_text(hour)}."]
+      line = "performer {name} 2027-01-12 0{hour}:00"
+      @expect_setting(edit stage, line, "{news}{person.name} leaves {clock_text(hour)}.")
     }
     :set_clock(hour) => @clock = hour
     :shoot(move, rating, people, nth_place) => {
@@ -620,7 +628,7 @@ fn Model.follow(edit self, edit stage: Stage, step: Step) {
         "Stage hours on {day_text(day)}: {spans}."
       }
 
-      expect @run(edit stage, line) == [answer]
+      @expect_setting(edit stage, line, answer)
     }
     :set_minutes(length, move) => {
       line = "minutes {length} {move?.name.upper_ascii() else ""}"
@@ -630,13 +638,13 @@ fn Model.follow(edit self, edit stage: Stage, step: Step) {
       }
 
       if move is some(named) { @minutes[named] = length } else { @usual_minutes = length }
-      expect @run(edit stage, line) == ["{move?.name else "The usual move"} takes {length} min."]
+      @expect_setting(edit stage, line, "{move?.name else "The usual move"} takes {length} min.")
     }
     :arrive(person, tick) => {
       minute = minute_of(:tuesday, tick)
       @arrivals[person] = minute
-      expect @run(edit stage, "arrives {typed([person])} 2027-01-12 {time_text(minute)}")
-        == ["{person.name} arrives {moment_text(minute)}."]
+      line = "arrives {typed([person])} 2027-01-12 {time_text(minute)}"
+      @expect_setting(edit stage, line, "{person.name} arrives {moment_text(minute)}.")
     }
   }
 
