@@ -82,8 +82,8 @@ None.
 - Hours that have passed still count as stage hours. If no others are set, nothing fits.
 - The warning's minutes are the total that those moves take, as in `(1745 min)`, and not how much
   more time would make them fit.
-- The warning only follows a count of the moves left. So `take`, `drop`, `performer`, the three
-  settings, and a check that changes no take's doubt never give it.
+- After `performer` or a setting, the warning counts everyone's moves, even those that didn't fit
+  before. `move`, `drop`, `take`, `amend`, `use`, and a check that changes no take's doubt never give it.
 - `schedule DATE TIME` also goes by that time for who has left, and whose markers are worth checking.
   It still counts every take and check in the log, even those that were logged later.
 - `use MOVE` is refused for a dropped move too, so bring the move back to clear its choice.

@@ -99,7 +99,9 @@ allow any time for recalibrating. Minutes are real ones when the clocks change.
 
 Once any day has stage hours, `list`, `schedule`, and any check or correction that counts the moves
 left, add the `WON'T FIT` line after that count if some won't. `list Tama` counts only his moves, in
-everyone's schedule. Without stage hours there's no warning, and `schedule` is refused.
+everyone's schedule. `performer`, `arrives`, `minutes`, and `hours` when it sets or clears a day, end
+with the line that `list` would then print. Without stage hours there's no warning, and `schedule` is
+refused.
 
 A log from before there was a schedule opens as it is. But once this version has saved it, earlier
 ones refuse it, so operators who share a log should update together.

@@ -127,6 +127,7 @@ pub fn apply(edit stage: Stage, command: Command, now: Moment) -> Text {
       prove is_effect(command, old stage, stage, now)
       news = if stage.departures.size > known { "New performer: " } else { "" }
       "{news}{performer} leaves {stage_time.show(leaves)}.\n"
+        + report.schedule_warning(stage, none, now)
     }
     :move(name, performers) => {
       known = stage.moves.size
@@ -173,7 +174,7 @@ pub fn apply(edit stage: Stage, command: Command, now: Moment) -> Text {
     :hours(date, times) => {
       stage.set_hours(date, hours_of(date, times))
       prove is_effect(command, old stage, stage, now)
-      report.stage_hours(stage, date)
+      report.stage_hours(stage, date) + report.schedule_warning(stage, none, now)
     }
     :minutes(typed, move) => {
       minutes = read_minutes(typed) else fail Refusal.minutes_out_of_range(typed)
@@ -181,13 +182,14 @@ pub fn apply(edit stage: Stage, command: Command, now: Moment) -> Text {
       stage.set_minutes(index, minutes)
       prove is_effect(command, old stage, stage, now)
       what = if index is some(at) { stage.moves[at].name } else { "The usual move" }
-      "{what} takes {minutes} min.\n"
+      "{what} takes {minutes} min.\n" + report.schedule_warning(stage, none, now)
     }
     :arrives(name, date, time_of_day) => {
       arrives = stage_time.to_moment(date, time_of_day) else fail Refusal.no_such_time
       performer = stage.set_arrival(name, arrives)
       prove is_effect(command, old stage, stage, now)
       "{performer} arrives {stage_time.show(arrives)}.\n"
+        + report.schedule_warning(stage, none, now)
     }
     :list(performer) => report.shot_list(stage, performer.map(name => stage.performer(name)), now)
     :schedule(start) => {

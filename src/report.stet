@@ -149,8 +149,9 @@ fn misfit_warning(stage: Stage, misfits: [Size]) -> Text {
   "{misfits.size.with_noun("move", "moves")} WON'T FIT in the schedule ({minutes} min).\n"
 }
 
-// Follows a count of the moves left. One performer's moves still take their turn with everyone's.
-fn schedule_warning(stage: Stage, performer: Text?, now: Moment) -> Text {
+// Follows a count of the moves left, or a change to a time. One performer's moves still take their
+// turn with everyone's.
+pub fn schedule_warning(stage: Stage, performer: Text?, now: Moment) -> Text {
   if stage.hours.is_empty() { return "" }
   var misfits = schedule.plan(stage, now).misfits
   if performer is some(name) { misfits.retain(index => stage.moves[index].cast.has(name)) }
