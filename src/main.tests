@@ -1321,3 +1321,11 @@ test "an earlier departure says that a move no longer fits" with scenarios {
     expect retake("performer Tama 2099-01-13 11:05") == "Tama leaves Tue 13 Jan 2099 11:05.\n"
   })
 }
+
+test "asking for a day's hours reports them, and leaves the log as it was" with scenarios {
+  with_log(chosen_walk_log, () => {
+    expect retake("hours 2099-01-13") == "Stage hours on Tue 13 Jan 2099: 11:00-12:00.\n"
+    expect retake("hours 2099-01-14") == "No stage hours on Wed 14 Jan 2099.\n"
+    expect read_file("retake.json") == chosen_walk_log
+  })
+}
