@@ -113,6 +113,9 @@ pub fn apply(edit stage: Stage, command: Command, now: Moment) -> Text {
   claim if command is not :minutes(_, none) { stage.usual_minutes == old stage.usual_minutes }
   claim if command is not :minutes(_, some(_)) { keeps_minutes(old stage.moves, stage.moves) }
 
+  // No command makes a day's hours vanish unasked.
+  claim every date, _ in (old stage).hours { stage.hours.has(date) }
+
   // A choice stands until that move's next `use`.
   claim if command is not :use(_, _) { keeps_choices(old stage.moves, stage.moves) }
 

@@ -39,6 +39,9 @@ fn run(log: Path, log_name: Str, command: Command) -> Text {
     io.update never called
   }
 
+  // Asking for a day's hours never writes the log.
+  claim if command is :hours(_, times) and times.is_empty() { io.update never called }
+
   now = Clock.now()
   if not command.changes_stage() {
     contents = io.read(log) catch io.Error { reason: :missing, .. } { fail NoLog {} }
