@@ -38,6 +38,7 @@ None.
     move's pick.
 16. Unless its move is dropped, a choice that's being passed over is always named by `list`, `picks`
     and that move's `show`.
+17. Asking for a day's hours never writes the log.
 
 ## Other rules
 - Either kind of refit counts as a good check from then on, and only a `slipped` one casts doubt on

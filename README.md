@@ -175,7 +175,8 @@ command removes or renames a performer. So watch for these:
 | `amend MOVE NUMBER RATING [PERFORMER...] [--after N]` | Corrects a take's rating, and its cast or its place if you give one. |
 | `amend-check NUMBER RESULT [PERFORMER]` | Corrects a check to `pass`, `fail`, `routine`, `slipped` or `void`. Name a performer to give them a marker check or a refit. |
 | `use MOVE [NUMBER]` | Chooses the take to use for a move, which has to be approved and free of doubt. With no number, it clears the choice. |
-| `hours DATE [FROM TO]...` | Sets that day's stretches of stage time, in order. With no times, it clears the day. |
+| `hours DATE [FROM TO]...` | Sets that day's stretches of stage time, in order. With no times, it only prints them. |
+| `hours DATE --clear` | Clears that day's stage hours, if it has any. It takes no times. |
 | `minutes N [MOVE]` | Sets how long a move takes to shoot, all takes included, from 1 to 600. With no move, it sets that for every move without its own, which starts as 5. |
 | `arrives NAME DATE TIME` | Sets when a performer arrives. Anyone without an arrival is here from the start. |
 | `list [PERFORMER]` | Prints the remaining shots, grouped by cast, earliest departure first. |

@@ -30,8 +30,8 @@ pub type Command =
   | amend_check(number: Size, result: Correction, performer: Text?)
   // choose the take to use for a move, or clear the choice with no number
   | use(move: Text, number: Size?)
-  // set a day's stretches of stage time, as FROM TO FROM TO ..., or clear the day with no times
-  | hours(date: time.Date, times: List<time.TimeOfDay>)
+  // set a day's stretches of stage time, as FROM TO FROM TO ..., or print them with no times
+  | hours(StageDay)
   // set how long a move takes to shoot, or with no move, how long the usual one takes
   | minutes(n: Number, move: Text?)
   // set when a performer arrives, if they aren't here from the start
@@ -50,6 +50,14 @@ pub data Place {
 }
 
 pub Place is cli.Cli { after as "--after N" }
+
+pub data StageDay {
+  date: time.Date,
+  times: List<time.TimeOfDay>,
+  clear: Bool,  // remove the day's stage hours
+} where not clear or times.is_empty(), "give either times or --clear, but not both"
+
+pub StageDay is cli.Cli { date as "DATE", times as "TIMES" }
 
 pub data Start { date: time.Date?, time: time.TimeOfDay? }
   where (date is none) == (time is none), "give both a date and a time, or neither"
@@ -83,7 +91,8 @@ pub fn Command.changes_stage(self) -> Bool {
     :performer(_, _, _) | :move(_, _) | :drop(_) => true
     :log_take(_, _, _, _) | :amend(_, _, _, _, _) | :use(_, _) => true
     :cameras(_) | :markers(_, _) | :refit(_, _) | :amend_check(_, _, _) => true
-    :hours(_, _) | :minutes(_, _) | :arrives(_, _, _) => true
+    :hours(day) => day.clear or not day.times.is_empty()
+    :minutes(_, _) | :arrives(_, _, _) => true
     :list(_) | :schedule(_) | :show(_) | :picks | :checks => false
   }
 }
@@ -108,13 +117,15 @@ pub fn apply(edit stage: Stage, command: Command, now: Moment) -> Text {
   }
 
   // Each setting is changed only by its own command.
-  claim if command is not :hours(_, _) { identical(stage.hours, old stage.hours) }
+  claim if command is not :hours(_) { identical(stage.hours, old stage.hours) }
   claim if command is not :arrives(_, _, _) { identical(stage.arrivals, old stage.arrivals) }
   claim if command is not :minutes(_, none) { stage.usual_minutes == old stage.usual_minutes }
   claim if command is not :minutes(_, some(_)) { keeps_minutes(old stage.moves, stage.moves) }
 
   // No command makes a day's hours vanish unasked.
-  claim every date, _ in (old stage).hours { stage.hours.has(date) }
+  claim every date, _ in (old stage).hours {
+    stage.hours.has(date) or (command is :hours(day) and day.clear and day.date == date)
+  }
 
   // A choice stands until that move's next `use`.
   claim if command is not :use(_, _) { keeps_choices(old stage.moves, stage.moves) }
@@ -174,10 +185,17 @@ pub fn apply(edit stage: Stage, command: Command, now: Moment) -> Text {
       prove is_effect(command, old stage, stage, now)
       report.standing(stage, index)
     }
-    :hours(date, times) => {
-      stage.set_hours(date, hours_of(date, times))
+    :hours(day) if not command.changes_stage() => report.stage_hours(stage, day.date)
+    :hours(day) => {
+      stage.set_hours(day.date, hours_of(day.date, day.times))
       prove is_effect(command, old stage, stage, now)
-      report.stage_hours(stage, date) + report.schedule_warning(stage, none, now)
+      answer = if day.clear {
+        "Cleared the stage hours on {stage_time.show_date(day.date)}.\n"
+      } else {
+        report.stage_hours(stage, day.date)
+      }
+
+      answer + report.schedule_warning(stage, none, now)
     }
     :minutes(typed, move) => {
       minutes = read_minutes(typed) else fail Refusal.minutes_out_of_range(typed)

@@ -37,7 +37,7 @@ type Step =
   | check(Person?, Correction)
   | amend_check(Nth, Correction, given_to: Person?)
   | choose(MoveName, Nth?)
-  | set_hours(Day, List<Tick>)
+  | set_hours(Day, List<Tick>)  // With no times, it clears the day.
   | set_minutes(Length, MoveName?)
   | arrive(Person, Tick)
 
@@ -296,6 +296,14 @@ fn Model.list(self, performer: Person?) -> List<Text> {
     + @warning(left, @clock * 60)
     + @choice_lines(theirs)
     + @reminder(performer)
+}
+
+fn Model.hours_line(self, day: Day) -> Text {
+  spans = @stretches
+    .filter(((from, _)) => from / 1440 == Int(day))
+    .map(((from, to)) => "{time_text(from)}-{time_text(to)}")
+  if spans.is_empty() { return "No stage hours on {day_text(day)}." }
+  "Stage hours on {day_text(day)}: {spans.join(", ")}."
 }
 
 fn Model.length(self, move: MoveName) -> Int { @minutes.get(move) else @usual_minutes }
@@ -608,7 +616,8 @@ fn Model.follow(edit self, edit stage: Stage, step: Step) {
     :choose(move, nth) => @expect_choice(edit stage, move, nth)
     :set_hours(day, ticks) => {
       times = ticks.map(tick => minute_of(day, tick))
-      line = "hours {typed_day(day)} {times.map(time_text).join(" ")}"
+      operands = if times.is_empty() { "--clear" } else { times.map(time_text).join(" ") }
+      line = "hours {typed_day(day)} {operands}"
       if times.size % 2 == 1 {
         expect @run(edit stage, line) fails Refusal.unpaired_times
         return
@@ -621,11 +630,10 @@ fn Model.follow(edit self, edit stage: Stage, step: Step) {
 
       pairs = List.filled_by(times.size / 2, i => (times[2 * i], times[2 * i + 1]))
       @stretches = @stretches.filter(((from, _)) => from / 1440 != Int(day)) + pairs
-      spans = pairs.map(((from, to)) => "{time_text(from)}-{time_text(to)}").join(", ")
       answer = if pairs.is_empty() {
-        "No stage hours on {day_text(day)}."
+        "Cleared the stage hours on {day_text(day)}."
       } else {
-        "Stage hours on {day_text(day)}: {spans}."
+        @hours_line(day)
       }
 
       @expect_setting(edit stage, line, answer)
@@ -681,6 +689,10 @@ fn Model.expect_no_hidden_choice(self, edit stage: Stage) {
 fn Model.expect_views(self, edit stage: Stage) {
   @expect_no_hidden_choice(edit stage)
   for move in MoveName.all { @expect_history(edit stage, move) }
+  for day in Day.all {
+    expect @run(edit stage, "hours {typed_day(day)}") == [@hours_line(day)]
+  }
+
   expect @run(edit stage, "picks") == @picks()
   expect @run(edit stage, "checks") == @check_lines()
   expect @run(edit stage, "list") == @list(none)

@@ -37,7 +37,7 @@ pub spec fn is_allowed(command: Command, stage: Stage) -> Bool {
           1 <= chosen <= move.takes.size and is_usable(move.takes[chosen - 1], stage.checks)
         }
     }
-    :hours(date, times) => are_stage_hours(date, times)
+    :hours(day) => are_stage_hours(day.date, day.times)
     :minutes(typed, name) => typed.to_int() is some(minutes)
       and 1 <= minutes <= 600
       and if name is some(named) {
@@ -83,7 +83,11 @@ pub spec fn is_effect(command: Command, before: Stage, after: Stage, now: Moment
     :use(name, number) => any index, was in before.moves {
       is_same_name(was.name, name) and chooses_take(before, after, index, number)
     }
-    :hours(date, times) => sets_hours(before, after, date, times)
+    :hours(day) => if day.times.is_empty() and not day.clear {
+      identical(after, before)
+    } else {
+      sets_hours(before, after, day.date, day.times)
+    }
     :minutes(typed, none) => typed.to_int() == after.usual_minutes and keeps_log(before, after)
     :minutes(typed, some(name)) => any index, was in before.moves {
       is_same_name(was.name, name) and times_move(before, after, index, typed)

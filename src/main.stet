@@ -40,7 +40,9 @@ fn run(log: Path, log_name: Str, command: Command) -> Text {
   }
 
   // Asking for a day's hours never writes the log.
-  claim if command is :hours(_, times) and times.is_empty() { io.update never called }
+  claim if command is :hours(day) and day.times.is_empty() and not day.clear {
+    io.update never called
+  }
 
   now = Clock.now()
   if not command.changes_stage() {

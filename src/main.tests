@@ -755,6 +755,7 @@ test "a day's hours are set, replaced and cleared" with scenarios {
     expect retake("hours 2099-01-13 00:00 23:59")
       == "Stage hours on Tue 13 Jan 2099: 00:00-23:59.\n"
     for _ in 0..2 {
+      expect retake("hours 2099-01-13 --clear") == "Cleared the stage hours on Tue 13 Jan 2099.\n"
       expect retake("hours 2099-01-13") == "No stage hours on Tue 13 Jan 2099.\n"
     }
   })
@@ -842,7 +843,12 @@ test "a log that was edited to misspell who arrives is refused" with scenarios {
 }
 
 test "whatever fails, a setting is saved whole or not at all" with scenarios {
-  command = each("hours 2099-01-13 09:00 12:00", "minutes 30 duel", "arrives Tama 2099-01-13 11:10")
+  command = each(
+    "hours 2099-01-13 09:00 12:00",
+    "hours 2099-01-13 --clear",
+    "minutes 30 duel",
+    "arrives Tama 2099-01-13 11:10",
+  )
   with_stage(() => {
     _ = retake("hours 2099-01-13 10:00 13:00")
     check_all_or_nothing(command, reads: ["schedule"])
@@ -911,7 +917,7 @@ test "the schedule needs stage hours, and a whole time that the clocks show" wit
     _ = retake("hours 2099-01-13 09:00 17:00")
     expect_error("schedule 2027-09-26 02:30", 1, "New Zealand's clocks never show that time")
     expect run_command("schedule 2099-01-13").exit_code == 2
-    _ = retake("hours 2099-01-13")
+    _ = retake("hours 2099-01-13 --clear")
     expect_error("schedule", 1, "no day has stage hours. Set them with `retake hours`")
   })
 }
@@ -955,7 +961,7 @@ test "a failed check says that its reshoots won't fit, and the schedule says whi
 
 test "a performer's list warns of their own moves, until they stay longer or one is dropped"
     with scenarios {
-  remedy = each("performer Tama 2099-01-13 12:40", "drop fall", "hours 2099-01-13")
+  remedy = each("performer Tama 2099-01-13 12:40", "drop fall", "hours 2099-01-13 --clear")
   with_tight_day(() => {
     _ = retake("refit Tama slipped")
     expect retake("list Tama")
@@ -1327,5 +1333,23 @@ test "asking for a day's hours reports them, and leaves the log as it was" with 
     expect retake("hours 2099-01-13") == "Stage hours on Tue 13 Jan 2099: 11:00-12:00.\n"
     expect retake("hours 2099-01-14") == "No stage hours on Wed 14 Jan 2099.\n"
     expect read_file("retake.json") == chosen_walk_log
+  })
+}
+
+test "only --clear by itself clears a day, and it warns of what then won't fit" with scenarios {
+  with_log(chosen_walk_log, () => {
+    for times in ["11:00", "11:00 12:00"] {
+      expect run_command("hours 2099-01-13 {times} --clear").exit_code == 2
+    }
+
+    expect read_file("retake.json") == chosen_walk_log
+    _ = retake("hours 2099-01-14 11:00 12:00")
+    expect retake("hours 2099-01-13 --clear") == """
+      Cleared the stage hours on Tue 13 Jan 2099.
+      1 move WON'T FIT in the schedule (5 min).
+
+      """
+    expect retake("hours 2099-01-14") == "Stage hours on Wed 14 Jan 2099: 11:00-12:00.\n"
+    expect retake("hours 2099-01-14 --clear") == "Cleared the stage hours on Wed 14 Jan 2099.\n"
   })
 }
