@@ -11,8 +11,21 @@ import ./stage_time
 
 pub fn cast_text(cast: Cast) -> Text { cast.join(" + ") }
 
+// Unless the move is dropped or uses its chosen take, the text names that take, and says why not.
+spec fn names_lost_choice(text: Str, stage: Stage, move: Move) -> Bool {
+  if not move.is_dropped and move.chosen is some(number) and move.pick(stage.checks) != number {
+    if move.takes[number - 1].rating is :reject {
+      text.contains("{move.name}'s chosen take {number} is rejected.\n")
+    } else {
+      text.contains("{move.name}'s chosen take {number} is in doubt.\n")
+    }
+  }
+}
+
 // Says why a wanted move isn't using its chosen take, if it isn't.
 fn choice_warning(stage: Stage, move: Move) -> Text {
+  claim names_lost_choice(result, stage, move)
+
   if move.is_dropped { return "" }
   lost = move.lost_choice(stage.checks) else return ""
   state = if lost.rating.is_approved { "in doubt" } else { "rejected" }
@@ -21,6 +34,10 @@ fn choice_warning(stage: Stage, move: Move) -> Text {
 
 // A performer is told of the moves that are planned for them, or whose chosen take they're in.
 fn choice_warnings(stage: Stage, performer: Text?) -> Text {
+  claim if performer is none {
+    every move in stage.moves { names_lost_choice(result, stage, move) }
+  }
+
   var text = ""
   for move in stage.moves {
     chosen = move.takes[(move.chosen else continue) - 1]
@@ -40,6 +57,8 @@ fn pick_text(move: Move, number: Size) -> Text {
 
 // Says where a move stands.
 pub fn standing(stage: Stage, index: Size) -> Text {
+  claim names_lost_choice(result, stage, stage.moves[index])
+
   move = stage.moves[index]
   if move.is_dropped {
     "{move.name} is dropped.\n"
@@ -172,6 +191,10 @@ fn check_reminder(stage: Stage, performer: Text?, now: Moment) -> Text {
 
 // Lists the remaining shots, or only those that need one performer.
 pub fn shot_list(stage: Stage, performer: Text?, now: Moment) -> Text {
+  claim if performer is none {
+    every move in stage.moves { names_lost_choice(result, stage, move) }
+  }
+
   var groups = shots.remaining(stage), scope = ""
   if performer is some(name) {
     groups.retain(group => group.cast.has(name))
@@ -308,6 +331,8 @@ fn calibrations_text(stage: Stage, recorded: Take) -> Text {
 }
 
 pub fn move_history(stage: Stage, index: Size) -> Text {
+  claim names_lost_choice(result, stage, stage.moves[index])
+
   move = stage.moves[index]
   rows: List<List<Text>> = move.takes.map(recorded => [
     "take {recorded.number}",
@@ -321,6 +346,8 @@ pub fn move_history(stage: Stage, index: Size) -> Text {
 }
 
 pub fn picks(stage: Stage) -> Text {
+  claim every move in stage.moves { names_lost_choice(result, stage, move) }
+
   var rows = List<List<Text>>()
   for move in stage.moves {
     if move.is_dropped { continue }
