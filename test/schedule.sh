@@ -20,7 +20,8 @@ timeout 5 "$PROGRAM" cameras fail > out
 test "$(tail -n 1 out)" = "12 moves WON'T FIT in the schedule (60 min)."
 
 # p4 leaves on the 14th, and now has only an hour for 120 moves. Everyone else's still fit.
-"$PROGRAM" arrives p4 2099-01-14 16:00 > /dev/null
+timeout 5 "$PROGRAM" arrives p4 2099-01-14 16:00 > out
+test "$(tail -n 1 out)" = "108 moves WON'T FIT in the schedule (540 min)."
 timeout 5 "$PROGRAM" schedule > out
 test "$(grep -c ' 5 min  p' out)" -eq 492
 test "$(grep -c 'RESHOOT' out)" -eq 108
@@ -30,3 +31,10 @@ timeout 5 "$PROGRAM" list p4 > out
 test "$(tail -n 1 out)" = "108 moves WON'T FIT in the schedule (540 min)."
 timeout 5 "$PROGRAM" list p0 > out
 test "$(tail -n 1 out)" = "120 moves left to shoot with p0."
+
+# Asking for a day's hours leaves the log as it is, and clearing them costs p4 everything.
+cp retake.json before.json
+"$PROGRAM" hours 2099-01-14 | grep -qx 'Stage hours on Wed 14 Jan 2099: 09:00-12:00, 13:00-17:00.'
+cmp retake.json before.json
+timeout 5 "$PROGRAM" hours 2099-01-14 --clear > out
+test "$(tail -n 1 out)" = "120 moves WON'T FIT in the schedule (600 min)."
