@@ -1,7 +1,9 @@
 # Notes
 
 ## Open questions
-None.
+- Should clearing a choice need `--clear`, as a day's hours now do? `use walk` looks like a question,
+  but it clears walk's choice, even one that's being passed over, and answers only where walk stands.
+  For now it stays as its ticket asked.
 
 ## Rules that must always hold
 1. A take number is never used twice within a move, and a logged take is never lost.

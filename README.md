@@ -209,7 +209,8 @@ What a command does to the log:
 - `performer`, `move` and `drop` change only the performer or the move that they name. No command
   gives two moves, or two performers, the same name.
 - `hours`, `minutes` and `arrives` each replace just the setting that they name, with what was given.
-  They change no take, check, cast or departure, and no other command changes a setting.
+  They change no take, check, cast or departure, and no other command changes a setting. A day
+  that has stage hours is left with none only by `hours --clear` for that day.
 - `use` sets or clears just the choice of the move that it names, and a take that it accepts becomes
   that move's pick. It changes no take, no check and no other move's pick. No other command changes
   a choice, and a new move has none.
@@ -223,6 +224,7 @@ What a command does to the log:
   - or asks for a schedule with no stage hours.
 - Hours, minutes and arrivals never stop anything from being logged.
 - A change is answered only after its save has succeeded, and a command that only prints never writes.
+  That includes asking for a day's hours.
 
 What is worked out from the log. It goes by each take's place among the checks, however late the
 take was logged or amended. A good check is a pass, or either kind of refit:
@@ -234,6 +236,10 @@ take was logged or amended. A good check is a pass, or either kind of refit:
 - A move is finished exactly when it has an approved take that is free of doubt, whatever is chosen.
   Its pick is always such a take: the chosen one if that qualifies, or else the best rated, and the
   highest numbered of equals.
+- Unless its move is dropped, a choice that's being passed over is named, with the reason, in the text
+  that is made for everyone's `list`, for `picks` and for that move's `show`.
+- A fault that's found to be shielded by the check before it reaches no take. That the hint is given
+  whenever it should be, and names the right check, is only tested.
 - The remaining shots are exactly the unfinished moves that haven't been dropped, each once, under
   its cast. No other cast is listed, and they are in order of their earliest departures.
 - If failing the next check of the cameras could reopen a move, they're among the checks still worth
@@ -271,14 +277,16 @@ later takes would then fall among the wrong checks. Use `amend-check NUMBER void
 
 - **Reading the command line,** which spellings of a name match, and New Zealand time. The proofs
   take these as given.
-- **All of the printed text.** That includes the doubt, fallbacks and reshoots that a check reports,
-  which shots are on one performer's list, the calibrations shown, how many moves wait for each
-  check, and the warnings about new names and finished moves. It also includes the `chosen` marks,
-  that the checks still worth making go by the chosen take, the timetable's rows, the time that it
-  starts from, and when the `WON'T FIT` line appears and what it counts. On generated days with four
-  moves and three performers, every command's answer is compared with an independent model's, apart
-  from its spacing. The model replays each day as if every take had been logged on time, and every
-  check for the right performer, and it schedules a minute at a time.
+- **The printed text,** apart from what is proved above of a choice. That includes the doubt,
+  fallbacks and reshoots that a check reports, which shots are on one performer's list, the
+  calibrations shown, how many moves wait for each check, and the warnings about new names and
+  finished moves. It also includes the `chosen` marks, where a passed-over choice is named and that
+  no other is, that the checks still worth making go by the chosen take, the timetable's rows, the
+  time that it starts from, and when the `WON'T FIT` line appears and what it counts. On generated
+  days with four moves and three performers, every command's answer is compared with an independent
+  model's, apart from its spacing. The model replays each day as if every take had been logged on
+  time, and every check for the right performer, and it schedules a minute at a time.
+- **That a new log is announced** by just the run that made it, even if several start at once.
 - **Speed.** A week of 600 moves is scheduled through the built program.
 - **Loading and saving the log:** that a command starts from all that the file holds, and that the
   file then holds what the command did, whole, even after a power cut or when two operators log at
