@@ -1,35 +1,12 @@
 // These tests run the real main on a simulated machine.
 import tasks
 import server/scenarios {
-  CommandResult, check_all_or_nothing, check_concurrent, read_file, read_file_bytes, run_command,
-  start_command, write_file,
+  check_all_or_nothing, check_concurrent, read_file, read_file_bytes, run_command, start_command,
+  write_file,
 }
-import ./stage_time
-
-// Runs a command that has to succeed, and returns what it printed.
-fn retake(arguments: Str) -> Text {
-  outcome = run_command(arguments)
-  expect outcome.stderr == "" and outcome.exit_code == 0
-  outcome.stdout
-}
-
-// Runs a command that has to fail with this code and message, and leave the log as it was.
-fn expect_error(arguments: Str, exit_code: u8, message: Str) {
-  before = read_file("retake.json")
-  expect run_command(arguments) == CommandResult { exit_code, stderr: "retake: {message}\n" }
-  expect read_file("retake.json") == before
-}
-
-// Runs a scene on a stage with two performers, of whom Tama leaves first, and three moves.
-fn with_stage(scene: fn()) {
-  scenarios.run(main, autostart: false, () => {
-    _ = retake("performer Ana 2099-01-16 17:00")
-    _ = retake("performer Tama 2099-01-14 12:30")
-    _ = retake("move walk Ana")
-    _ = retake("move haka Tama")
-    _ = retake("move duel Tama Ana")
-    scene()
-  })
+import ./end_to_end/helpers {
+  expect_error, expect_no_save, expect_refused, expect_wrong_command_line, no_such_time, read_log,
+  retake, run_all, unknown_anna, unknown_wlak, with_no_log, with_stage, without_times,
 }
 
 test "names match in any case, and keep their first spelling" with scenarios {
@@ -43,11 +20,11 @@ test "names match in any case, and keep their first spelling" with scenarios {
 
 test "a bad cast, name or time is refused" with scenarios {
   with_stage(() => {
-    expect_error("move run Anna", 1, "no performer is called Anna. Add one with `retake performer`")
-    expect_error("move run", 1, "name at least one performer")
-    expect_error("performer Ana 2027-09-26 02:30", 1, "New Zealand's clocks never show that time")
-    expect run_command("move ' ' Ana").exit_code == 2
-    expect run_command("performer Ana 2027-02-30 10:00").exit_code == 2
+    expect_refused("move run Anna", unknown_anna)
+    expect_refused("move run", "name at least one performer")
+    expect_refused("performer Ana 2027-09-26 02:30", no_such_time)
+    expect_wrong_command_line("move ' ' Ana")
+    expect_wrong_command_line("performer Ana 2027-02-30 10:00")
   })
 }
 
@@ -66,7 +43,7 @@ test "only adding a performer starts a log" with scenarios {
 
 test "a damaged log is reported and never replaced" with scenarios {
   with_stage(() => {
-    saved = read_file("retake.json") else panic("the stage has a log")
+    saved = read_log()
     damaged = each("", saved.first_bytes(90), saved.replace(`"Tama": `, `"Tame": `))
     write_file("retake.json", damaged)
     outcome = run_command("performer Ana 2099-01-16 18:00")
@@ -89,21 +66,16 @@ test "each move numbers its own takes, and an approved one finishes it" with sce
 
 test "planning a move again doesn't start its numbers again" with scenarios {
   with_stage(() => {
-    _ = retake("take walk reject")
-    _ = retake("move walk Tama")
+    run_all(["take walk reject", "move walk Tama"])
     expect retake("take walk reject").starts_with("walk take 2: reject, with Tama.")
   })
 }
 
 test "a take with a misspelled move, performer or rating is refused" with scenarios {
   with_stage(() => {
-    expect_error("take wlak ok", 1, "no move is called wlak. Add one with `retake move`")
-    expect_error(
-      "take walk ok Anna",
-      1,
-      "no performer is called Anna. Add one with `retake performer`",
-    )
-    expect run_command("take walk great").exit_code == 2
+    expect_refused("take wlak ok", unknown_wlak)
+    expect_refused("take walk ok Anna", unknown_anna)
+    expect_wrong_command_line("take walk great")
   })
 }
 
@@ -127,10 +99,10 @@ test "a take is kept even if its answer can't be printed" with scenarios {
 
 test "the list groups moves by cast, with the earliest departure first" with scenarios {
   with_stage(() => {
-    _ = retake("move run Ana")
-    _ = retake("move crawl Ana")
-    _ = retake("take run reject")
-    for arguments in ["take crawl ok", "cameras pass", "markers Ana pass"] { _ = retake(arguments) }
+    run_all([
+      "move run Ana", "move crawl Ana", "take run reject", "take crawl ok", "cameras pass",
+      "markers Ana pass",
+    ])
     expect retake("list") == """
       Ana + Tama (Tama leaves Wed 14 Jan 2099 12:30)
         duel  next take 1  not shot yet
@@ -167,7 +139,7 @@ test "one performer's list follows a changed departure, and keeps those who have
 
 test "a misspelled name or a missing log never looks like an empty list" with scenarios {
   with_stage(() => {
-    expect_error("list Anna", 1, "no performer is called Anna. Add one with `retake performer`")
+    expect_refused("list Anna", unknown_anna)
     expect run_command("--file other.json list").exit_code == 3
     _ = retake("performer Mere 2099-01-15 09:00")
     expect retake("list Mere") == "Nothing is left to shoot with Mere.\n"
@@ -178,9 +150,7 @@ test "a misspelled name or a missing log never looks like an empty list" with sc
 fn shoot_morning() {
   _ = retake("take walk ok")
   expect retake("cameras pass") == "Check 1: the cameras passed.\n"
-  for arguments in ["walk best", "haka best", "duel ok", "duel reject"] {
-    _ = retake("take {arguments}")
-  }
+  run_all(["take walk best", "take haka best", "take duel ok", "take duel reject"])
 }
 
 test "a camera fault falls back where it can, and calls for reshoots where it can't"
@@ -243,26 +213,16 @@ test "a take on faulty equipment finishes nothing, even once the fault is mended
 
 test "a check needs a known performer, and a refit needs its reason" with scenarios {
   with_stage(() => {
-    expect_error(
-      "markers Anna fail",
-      1,
-      "no performer is called Anna. Add one with `retake performer`",
-    )
-    expect run_command("refit Ana").exit_code == 2
+    expect_refused("markers Anna fail", unknown_anna)
+    expect_wrong_command_line("refit Ana")
   })
 }
-
-// Replaces the time at which the simulated machine logged things.
-fn without_times(printed: Str) -> Text { printed.replace(stage_time.show(Clock.now()), "TIME") }
 
 test "takes remember their calibrations" with scenarios {
   with_stage(() => {
     expect retake("checks") == "No checks have been logged.\n"
     shoot_morning()
-    for arguments in ["refit Ana routine", "take walk best", "markers Ana fail"] {
-      _ = retake(arguments)
-    }
-
+    run_all(["refit Ana routine", "take walk best", "markers Ana fail"])
     expect without_times(retake("show walk")) == """
       take 1  ok    TIME  cameras unchecked, Ana unchecked
       take 2  best  TIME  cameras #1, Ana unchecked
@@ -323,14 +283,14 @@ test "whatever fails, each other change is saved whole or not at all" with scena
     "amend-check 2 fail Tama",
   )
   with_stage(() => {
-    for arguments in ["take haka ok", "cameras pass", "markers Ana pass"] { _ = retake(arguments) }
+    run_all(["take haka ok", "cameras pass", "markers Ana pass"])
     check_all_or_nothing(command, reads: ["list", "picks"])
   })
 }
 
 test "a new log survives faults, and two operators who start it at once" with scenarios {
   is_race = each(false, true)
-  scenarios.run(main, autostart: false, () => {
+  with_no_log(() => {
     (first, second) = ("performer Ana 2099-01-16 17:00", "performer Tama 2099-01-14 12:30")
     if is_race {
       check_concurrent(first, second, reads: ["list Ana", "list Tama"])
@@ -346,14 +306,14 @@ test "a director's second thoughts reopen a move" with scenarios {
     expect retake("amend walk 1 reject")
       == "walk take 1: reject, with Tama (planned for Ana).\nwalk is still to shoot.\n"
     expect retake("list Ana").contains("walk  next take 2  no approved take")
-    expect_error("amend walk 0 ok", 1, "walk has no take 0")
-    expect_error("amend walk 2 ok", 1, "walk has no take 2")
+    expect_refused("amend walk 0 ok", "walk has no take 0")
+    expect_refused("amend walk 2 ok", "walk has no take 2")
   })
 }
 
 test "a take with a corrected cast answers to that cast's checks at the time" with scenarios {
   with_stage(() => {
-    for arguments in ["take walk ok", "refit Tama slipped"] { _ = retake(arguments) }
+    run_all(["take walk ok", "refit Tama slipped"])
     expect retake("amend walk 1 ok Tama").ends_with("walk is still to shoot.\n")
   })
 }
@@ -365,7 +325,7 @@ test "a dropped move leaves the lists, and keeps its take numbers" with scenario
     expect retake("picks") == "0 moves finished.\n"
     expect not retake("refit Ana slipped").contains("walk")
     expect not retake("list").contains("walk")
-    expect_error("take walk ok", 1, "walk was dropped. Bring it back with `retake move`")
+    expect_refused("take walk ok", "walk was dropped. Bring it back with `retake move`")
     _ = retake("move walk Ana")
     expect retake("take walk ok").starts_with("walk take 2")
   })
@@ -389,24 +349,18 @@ test "voiding a mistaken failure clears its takes" with scenarios {
 
 test "a pass that should have been a failure casts doubt from where it was logged" with scenarios {
   with_stage(() => {
-    for arguments in ["take walk ok", "cameras pass", "cameras pass", "take haka ok"] {
-      _ = retake(arguments)
-    }
-
+    run_all(["take walk ok", "cameras pass", "cameras pass", "take haka ok"])
     expect retake("amend-check 1 fail")
       .starts_with("Check 1: the cameras FAILED.\n  walk  doubt on take 1  RESHOOT\n\n")
-    expect_error("amend-check 0 void", 1, "there's no check 0")
-    expect_error("amend-check 3 void", 1, "there's no check 3")
-    expect_error("amend-check 1 slipped", 1, "only markers can be refitted")
+    expect_refused("amend-check 0 void", "there's no check 0")
+    expect_refused("amend-check 3 void", "there's no check 3")
+    expect_refused("amend-check 1 slipped", "only markers can be refitted")
   })
 }
 
 test "the list names the checks that finished moves still depend on" with scenarios {
   with_stage(() => {
-    for arguments in ["take walk ok", "take duel ok", "markers Ana pass", "take haka ok"] {
-      _ = retake(arguments)
-    }
-
+    run_all(["take walk ok", "take duel ok", "markers Ana pass", "take haka ok"])
     expect retake("list Ana") == """
       Nothing is left to shoot with Ana.
 
@@ -427,7 +381,7 @@ test "a performer's list names their markers for a move that's planned for someo
   // Tama either stands in for Ana, or hands haka over to her after shooting it.
   shot = each("take walk ok Tama", "take haka ok")
   with_stage(() => {
-    for arguments in [shot, "move haka Ana", "drop duel"] { _ = retake(arguments) }
+    run_all([shot, "move haka Ana", "drop duel"])
     expect retake("list Tama") == """
       Nothing is left to shoot with Tama.
 
@@ -441,8 +395,7 @@ test "a performer's list names their markers for a move that's planned for someo
 
 test "a performer's list names their markers when they stay past their time" with scenarios {
   with_stage(() => {
-    _ = retake("performer Tama 1960-01-01 09:00")
-    for arguments in ["drop duel", "take haka ok", "cameras pass"] { _ = retake(arguments) }
+    run_all(["performer Tama 1960-01-01 09:00", "drop duel", "take haka ok", "cameras pass"])
     expect retake("list Tama") == """
       Nothing is left to shoot with Tama.
 
@@ -455,8 +408,8 @@ test "a performer's list names their markers when they stay past their time" wit
 
 test "a log that was edited to reuse a number or misplace a take is refused" with scenarios {
   with_stage(() => {
-    for arguments in ["take walk ok", "take walk ok"] { _ = retake(arguments) }
-    saved = read_file("retake.json") else panic("the stage has a log")
+    run_all(["take walk ok", "take walk ok"])
+    saved = read_log()
     write_file(
       "retake.json",
       each(
@@ -472,7 +425,7 @@ test "a log that was edited to reuse a number or misplace a take is refused" wit
 // a command that reads it and one that changes it have to refuse it, and say why.
 fn expect_edit_refused(from: Str, to: Str, reason: Str) {
   with_stage(() => {
-    for arguments in ["take walk ok", "refit Ana slipped"] { _ = retake(arguments) }
+    run_all(["take walk ok", "refit Ana slipped"])
     saved = json.encode(load(read_file_bytes("retake.json"), :picks))
     expect saved.contains(from)
     write_file("retake.json", saved.replace(from, to))
@@ -582,7 +535,7 @@ const mended_cameras_log = `
 
 // Runs a scene on a log that was saved earlier.
 fn with_log(saved: Str, scene: fn()) {
-  scenarios.run(main, autostart: false, () => {
+  with_no_log(() => {
     write_file("retake.json", saved)
     scene()
   })
@@ -613,19 +566,12 @@ test "amending a take moves it only if its place is given" with scenarios {
 test "a take's place is 0 or the number of a check, even a void one" with scenarios {
   with_log(mended_cameras_log, () => {
     for number in ["4", "-1", "1.5", "99999999999999999999"] {
-      expect_error("take walk best --after {number}", 1, "there's no check {number}")
-      expect_error("amend walk 1 best Tama --after {number}", 1, "there's no check {number}")
+      expect_refused("take walk best --after {number}", "there's no check {number}")
+      expect_refused("amend walk 1 best Tama --after {number}", "there's no check {number}")
     }
 
-    expect run_command("take walk best --after two").exit_code == 2
-    for arguments in [
-      "amend-check 1 void",
-      "take walk best --after 1",
-      "take walk best --after 3",
-    ] {
-      _ = retake(arguments)
-    }
-
+    expect_wrong_command_line("take walk best --after two")
+    run_all(["amend-check 1 void", "take walk best --after 1", "take walk best --after 3"])
     expect without_times(retake("show walk")).ends_with("""
       take 2  best  TIME  cameras unchecked, Ana unchecked  in doubt, by check 2
       take 3  best  TIME  cameras #3, Ana unchecked
@@ -638,10 +584,7 @@ test "a take's place is 0 or the number of a check, even a void one" with scenar
 // These two follow README.md's advice.
 test "takes can be put right around a check that was logged late" with scenarios {
   with_stage(() => {
-    for arguments in ["take walk ok", "take walk best", "refit Ana slipped"] {
-      _ = retake(arguments)
-    }
-
+    run_all(["take walk ok", "take walk best", "refit Ana slipped"])
     expect retake("amend walk 2 best --after 1").ends_with("walk is finished, with take 2.\n")
   })
 }
@@ -649,11 +592,10 @@ test "takes can be put right around a check that was logged late" with scenarios
 test "checks that were logged out of order can be voided and logged again" with scenarios {
   with_stage(() => {
     // The cameras really failed after walk, and passed before haka.
-    for arguments in ["take walk ok", "cameras pass", "take haka ok"] { _ = retake(arguments) }
-    for arguments in ["amend-check 1 void", "cameras fail", "cameras pass"] {
-      _ = retake(arguments)
-    }
-
+    run_all([
+      "take walk ok", "cameras pass", "take haka ok", "amend-check 1 void", "cameras fail",
+      "cameras pass",
+    ])
     expect retake("amend haka 1 ok --after 3").ends_with("haka is finished, with take 1.\n")
     expect retake("list Ana").contains("walk  next take 2  RESHOOT: doubt on take 1")
   })
@@ -704,12 +646,8 @@ test "a check that's given to the right performer reaches their takes, and clear
 
 test "a check is given to nobody if it's of the cameras, or the name is unknown" with scenarios {
   with_log(wrong_performer_log, () => {
-    expect_error("amend-check 3 fail Ana", 1, "a camera check can't be given to a performer")
-    expect_error(
-      "amend-check 1 pass Anna",
-      1,
-      "no performer is called Anna. Add one with `retake performer`",
-    )
+    expect_refused("amend-check 3 fail Ana", "a camera check can't be given to a performer")
+    expect_refused("amend-check 1 pass Anna", unknown_anna)
   })
 }
 
@@ -732,7 +670,7 @@ test "a misspelled name is announced as new, and so is a fault that reaches no t
 
 test "a dropped move isn't new when it comes back, and its takes still count" with scenarios {
   with_stage(() => {
-    for arguments in ["take walk reject Tama", "drop walk"] { _ = retake(arguments) }
+    run_all(["take walk reject Tama", "drop walk"])
     expect retake("refit Tama slipped")
       == "Check 1: Tama's markers had SLIPPED, and were refitted.\n"
     expect retake("move ' WALK ' Ana") == "walk is planned for Ana.\n"
@@ -766,7 +704,7 @@ test "hours have to pair up, each later than the last, at times that the clocks 
   with_stage(() => {
     _ = retake("hours 2099-01-13 09:00 17:00")
     for times in ["09:00", "09:00 12:00 13:00"] {
-      expect_error("hours 2099-01-13 {times}", 1, "give each stretch a start and an end")
+      expect_refused("hours 2099-01-13 {times}", "give each stretch a start and an end")
     }
 
     for times in [
@@ -775,11 +713,11 @@ test "hours have to pair up, each later than the last, at times that the clocks 
       "09:00 09:00",
       "22:00 02:00",
     ] {
-      expect_error("hours 2099-01-13 {times}", 1, "each time has to be later than the last")
+      expect_refused("hours 2099-01-13 {times}", "each time has to be later than the last")
     }
 
-    expect_error("hours 2027-09-26 01:00 02:30", 1, "New Zealand's clocks never show that time")
-    expect run_command("hours 2099-01-13 09:00 noon").exit_code == 2
+    expect_refused("hours 2027-09-26 01:00 02:30", no_such_time)
+    expect_wrong_command_line("hours 2099-01-13 09:00 noon")
   })
 }
 
@@ -800,16 +738,15 @@ test "a move takes from 1 to 600 minutes, even if it's dropped" with scenarios {
     expect retake("minutes 1") == "The usual move takes 1 min.\n"
     for number in ["0", "601", "-5", "1.5", "99999999999999999999"] {
       for move in ["", "walk"] {
-        expect_error(
+        expect_refused(
           "minutes {number} {move}",
-          1,
           "a move takes from 1 to 600 whole minutes, not {number}",
         )
       }
     }
 
-    expect_error("minutes 5 wlak", 1, "no move is called wlak. Add one with `retake move`")
-    expect run_command("minutes walk 5").exit_code == 2
+    expect_refused("minutes 5 wlak", unknown_wlak)
+    expect_wrong_command_line("minutes walk 5")
   })
 }
 
@@ -825,12 +762,8 @@ test "a known performer may arrive at any time that the clocks show" with scenar
   with_stage(() => {
     expect retake("arrives tama 2099-01-13 11:10") == "Tama arrives Tue 13 Jan 2099 11:10.\n"
     expect retake("arrives Tama 2099-01-15 09:00") == "Tama arrives Thu 15 Jan 2099 09:00.\n"
-    expect_error(
-      "arrives Anna 2099-01-13 11:10",
-      1,
-      "no performer is called Anna. Add one with `retake performer`",
-    )
-    expect_error("arrives Ana 2027-09-26 02:30", 1, "New Zealand's clocks never show that time")
+    expect_refused("arrives Anna 2099-01-13 11:10", unknown_anna)
+    expect_refused("arrives Ana 2027-09-26 02:30", no_such_time)
   })
 }
 
@@ -893,32 +826,32 @@ fn with_tight_day(scene: fn()) {
 
 test "the schedule starts the first move on the list that can be shot" with scenarios {
   with_tight_day(() => {
-    saved = read_file("retake.json")
-    expect retake("schedule") == """
-      Tue 13 Jan 2099 11:00  walk  10 min  Ana
-      Tue 13 Jan 2099 11:10  duel  30 min  Ana + Tama
-      Tue 13 Jan 2099 12:00  fall  10 min  Tama
-      Tue 13 Jan 2099 12:10  idle  10 min  Ana
-      Tue 13 Jan 2099 12:20  jump  10 min  Ana
+    expect_no_save(() => {
+      expect retake("schedule") == """
+        Tue 13 Jan 2099 11:00  walk  10 min  Ana
+        Tue 13 Jan 2099 11:10  duel  30 min  Ana + Tama
+        Tue 13 Jan 2099 12:00  fall  10 min  Tama
+        Tue 13 Jan 2099 12:10  idle  10 min  Ana
+        Tue 13 Jan 2099 12:20  jump  10 min  Ana
 
-      5 moves left to shoot.
+        5 moves left to shoot.
 
-      Check these before anyone leaves, since a fault could still reopen finished moves:
-        the cameras     3 moves
-        Tama's markers  3 moves
+        Check these before anyone leaves, since a fault could still reopen finished moves:
+          the cameras     3 moves
+          Tama's markers  3 moves
 
-      """
-    expect read_file("retake.json") == saved
+        """
+    })
   })
 }
 
 test "the schedule needs stage hours, and a whole time that the clocks show" with scenarios {
   with_stage(() => {
     _ = retake("hours 2099-01-13 09:00 17:00")
-    expect_error("schedule 2027-09-26 02:30", 1, "New Zealand's clocks never show that time")
-    expect run_command("schedule 2099-01-13").exit_code == 2
+    expect_refused("schedule 2027-09-26 02:30", no_such_time)
+    expect_wrong_command_line("schedule 2099-01-13")
     _ = retake("hours 2099-01-13 --clear")
-    expect_error("schedule", 1, "no day has stage hours. Set them with `retake hours`")
+    expect_refused("schedule", "no day has stage hours. Set them with `retake hours`")
   })
 }
 
@@ -974,10 +907,7 @@ test "a performer's list warns of their own moves, until they stay longer or one
 
 test "once the hours have passed nothing fits, and takes can still be logged" with scenarios {
   with_stage(() => {
-    for arguments in ["hours 1960-01-01 09:00 17:00", "drop duel", "take haka ok"] {
-      _ = retake(arguments)
-    }
-
+    run_all(["hours 1960-01-01 09:00 17:00", "drop duel", "take haka ok"])
     expect retake("schedule 2099-01-16 17:00") == """
       These WON'T FIT:
       Ana (ALREADY LEFT Fri 16 Jan 2099 17:00)
@@ -990,7 +920,7 @@ test "once the hours have passed nothing fits, and takes can still be logged" wi
         the cameras  1 move
 
       """
-    for arguments in ["take walk ok", "cameras pass"] { _ = retake(arguments) }
+    run_all(["take walk ok", "cameras pass"])
     expect retake("schedule 2099-01-16 17:00") == "Nothing is left to shoot.\n"
     expect retake("amend-check 1 fail")
       .ends_with("2 moves left to shoot in all.\n2 moves WON'T FIT in the schedule (10 min).\n")
@@ -1005,10 +935,7 @@ test "a setting and a failed check at once act as if one ran after the other" wi
 test "a move keeps its time when it's recast or dropped, and a new departure keeps the arrival"
     with scenarios {
   with_tight_day(() => {
-    for arguments in ["drop duel", "move duel Tama", "performer Tama 2099-01-13 12:45"] {
-      _ = retake(arguments)
-    }
-
+    run_all(["drop duel", "move duel Tama", "performer Tama 2099-01-13 12:45"])
     expect retake("schedule").contains("Tue 13 Jan 2099 11:10  duel  30 min  Tama\n")
   })
 }
@@ -1081,7 +1008,7 @@ test "picks marks a chosen take in a last column, but not the take that stands i
       2 moves finished.
 
       """
-    for arguments in ["use duel 1", "amend walk 1 reject"] { _ = retake(arguments) }
+    run_all(["use duel 1", "amend walk 1 reject"])
     expect retake("picks") == """
       walk  take 3  best  cameras #1, Ana unchecked
       duel  take 1  best  cameras #1, Ana unchecked, Tama unchecked  chosen
@@ -1094,10 +1021,7 @@ test "picks marks a chosen take in a last column, but not the take that stands i
 
 test "a move keeps its choice when it's recast, or dropped and brought back" with scenarios {
   with_log(three_walks_log, () => {
-    for arguments in ["use walk 1", "use walk 2", "move walk Tama", "drop walk"] {
-      _ = retake(arguments)
-    }
-
+    run_all(["use walk 1", "use walk 2", "move walk Tama", "drop walk"])
     expect retake("move walk Ana")
       == "walk is planned for Ana.\nwalk is finished, with take 2 (chosen).\n"
   })
@@ -1106,33 +1030,33 @@ test "a move keeps its choice when it's recast, or dropped and brought back" wit
 test "a choice needs a move that's wanted, and a take that it has" with scenarios {
   with_log(three_walks_log, () => {
     for number in ["0", "4", "9"] {
-      expect_error("use walk {number}", 1, "walk has no take {number}")
+      expect_refused("use walk {number}", "walk has no take {number}")
     }
 
     for number in ["1", ""] {
-      expect_error("use wlak {number}", 1, "no move is called wlak. Add one with `retake move`")
-      expect_error("use roll {number}", 1, "roll was dropped. Bring it back with `retake move`")
+      expect_refused("use wlak {number}", unknown_wlak)
+      expect_refused("use roll {number}", "roll was dropped. Bring it back with `retake move`")
     }
 
     for number in ["one", "-1", "1.5", "99999999999999999999", "''"] {
-      expect run_command("amend walk {number} ok").exit_code == 2
-      expect run_command("use walk {number}").exit_code == 2
+      expect_wrong_command_line("amend walk {number} ok")
+      expect_wrong_command_line("use walk {number}")
     }
   })
 }
 
 test "a take that's rejected or in doubt can't be chosen" with scenarios {
   with_log(three_walks_log, () => {
-    for arguments in ["use walk 1", "amend walk 2 reject", "cameras fail"] { _ = retake(arguments) }
-    expect_error("use walk 2", 1, "walk take 2 can't be used, since it's rated reject")
-    expect_error("use walk 3", 1, "walk take 3 can't be used, since it's in doubt, by check 2")
+    run_all(["use walk 1", "amend walk 2 reject", "cameras fail"])
+    expect_refused("use walk 2", "walk take 2 can't be used, since it's rated reject")
+    expect_refused("use walk 3", "walk take 3 can't be used, since it's in doubt, by check 2")
   })
 }
 
 test "a chosen take that goes bad is passed over, and used again once it's put right"
     with scenarios {
   with_log(three_walks_log, () => {
-    for arguments in ["use walk 2", "use duel 1"] { _ = retake(arguments) }
+    run_all(["use walk 2", "use duel 1"])
     expect retake("cameras fail").contains("""
         walk  doubt on takes 2, 3  falls back to take 1
         duel  doubt on take 1      RESHOOT
@@ -1194,17 +1118,10 @@ test "a fault that follows a pass, with no take between, says which check shield
 test "a routine refit shields a dropped move's rejected take too, past a void check"
     with scenarios {
   with_stage(() => {
-    for arguments in [
-      "take walk reject",
-      "drop walk",
-      "refit Ana routine",
-      "take haka ok",
-      "markers Ana pass",
+    run_all([
+      "take walk reject", "drop walk", "refit Ana routine", "take haka ok", "markers Ana pass",
       "amend-check 2 void",
-    ] {
-      _ = retake(arguments)
-    }
-
+    ])
     expect retake("refit Ana slipped") == """
       Check 3: Ana's markers had SLIPPED, and were refitted.
       This doesn't reach takes before check 1. If that check was wrong, use amend-check.
@@ -1215,7 +1132,7 @@ test "a routine refit shields a dropped move's rejected take too, past a void ch
 }
 
 test "the command that starts a log says so" with scenarios {
-  scenarios.run(main, autostart: false, () => {
+  with_no_log(() => {
     expect retake("performer Ana 2099-01-14 10:00")
       == "Started a new log in retake.json.\nNew performer: Ana leaves Wed 14 Jan 2099 10:00.\n"
   })
@@ -1229,7 +1146,7 @@ test "a run says that it started a log exactly when it made the file, and names 
     ("-f './Māui day.json'", "./Māui day.json"),
     ("--file ././day.json", "././day.json"),
   )
-  scenarios.run(main, autostart: false, () => {
+  with_no_log(() => {
     for arguments in [
       "performer Ana 2027-09-26 02:30",
       "cameras fail",
@@ -1252,7 +1169,7 @@ test "a run says that it started a log exactly when it made the file, and names 
 
 test "of several operators who find no log at once, just one is told that they started it"
     with scenarios {
-  scenarios.run(main, autostart: false, () => {
+  with_no_log(() => {
     answers = tasks.map([1, 2, 3, 4], number => retake("performer p{number} 2099-01-14 10:00"))
     expect answers.count(answer => answer.starts_with("Started a new log")) == 1
   })
@@ -1310,7 +1227,7 @@ test "a check says that it has cost the director's choice, and a correction that
 test "a stand-in's list names a lost choice that they're in, after any move that won't fit"
     with scenarios {
   with_log(chosen_walk_log, () => {
-    for arguments in ["minutes 90", "cameras fail"] { _ = retake(arguments) }
+    run_all(["minutes 90", "cameras fail"])
     expect not retake("list Tama").contains("chosen")
     _ = retake("amend walk 2 reject Tama")
     expect retake("list Tama")
@@ -1330,19 +1247,19 @@ test "an earlier departure says that a move no longer fits" with scenarios {
 
 test "asking for a day's hours reports them, and leaves the log as it was" with scenarios {
   with_log(chosen_walk_log, () => {
-    expect retake("hours 2099-01-13") == "Stage hours on Tue 13 Jan 2099: 11:00-12:00.\n"
-    expect retake("hours 2099-01-14") == "No stage hours on Wed 14 Jan 2099.\n"
-    expect read_file("retake.json") == chosen_walk_log
+    expect_no_save(() => {
+      expect retake("hours 2099-01-13") == "Stage hours on Tue 13 Jan 2099: 11:00-12:00.\n"
+      expect retake("hours 2099-01-14") == "No stage hours on Wed 14 Jan 2099.\n"
+    })
   })
 }
 
 test "only --clear by itself clears a day, and it warns of what then won't fit" with scenarios {
   with_log(chosen_walk_log, () => {
     for times in ["11:00", "11:00 12:00"] {
-      expect run_command("hours 2099-01-13 {times} --clear").exit_code == 2
+      expect_wrong_command_line("hours 2099-01-13 {times} --clear")
     }
 
-    expect read_file("retake.json") == chosen_walk_log
     _ = retake("hours 2099-01-14 11:00 12:00")
     expect retake("hours 2099-01-13 --clear") == """
       Cleared the stage hours on Tue 13 Jan 2099.
