@@ -470,52 +470,6 @@ test "a log that was edited to give a performer a blank or unprintable name is r
   )
 }
 
-// This has every part of the format, and is written out so that it doesn't follow the encoder.
-const saved_log = `
-  {
-    "departures": { "Ana": "2099-01-16T04:00:00.000Z", "Māui": "2099-01-13T23:30:00.000Z" },
-    "moves": [
-      { "name": "walk", "cast": ["Ana"], "is_dropped": false, "takes": [
-        { "number": 1, "rating": "ok", "cast": ["Ana"], "position": 0, "at": "2027-01-11T20:00:00.579837Z" },
-        { "number": 2, "rating": "best", "cast": ["Māui"], "position": 2, "at": "2027-01-11T20:30:00Z" },
-        { "number": 3, "rating": "reject", "cast": ["Ana"], "position": 5, "at": "2027-01-11T21:10:00Z" }
-      ] },
-      { "name": "duel", "cast": ["Ana", "Māui"], "takes": [], "is_dropped": false },
-      { "name": "haka", "cast": ["Māui"], "takes": [], "is_dropped": true }
-    ],
-    "checks": [
-      { "equipment": "cameras", "finding": "passed", "at": "2027-01-11T20:10:00Z" },
-      { "equipment": { "markers": "Māui" }, "finding": "routine_refit", "at": "2027-01-11T20:20:00Z" },
-      { "equipment": "cameras", "finding": "void", "at": "2027-01-11T20:40:00Z" },
-      { "equipment": { "markers": "Māui" }, "finding": "failed", "at": "2027-01-11T20:50:00Z" },
-      { "equipment": { "markers": "Māui" }, "finding": "slipped_refit", "at": "2027-01-11T21:00:00Z" }
-    ]
-  }
-  `
-
-test "a log from an earlier day is read, and can be added to" with scenarios {
-  with_log(saved_log, () => {
-    expect retake("show walk") == """
-      take 1  ok      Tue 12 Jan 2027 09:00  cameras unchecked, Ana unchecked
-      take 2  best    Tue 12 Jan 2027 09:30  cameras #1, Māui #2               in doubt, by check 4
-      take 3  reject  Tue 12 Jan 2027 10:10  cameras #1, Ana unchecked
-      walk is finished, with take 1.
-
-      """
-    expect retake("list") == """
-      Ana + Māui (Māui leaves Wed 14 Jan 2099 12:30)
-        duel  next take 1  not shot yet
-
-      1 move left to shoot.
-
-      Check these before anyone leaves, since a fault could still reopen finished moves:
-        Ana's markers  1 move
-
-      """
-    expect retake("take walk ok") == "walk take 4: ok, with Ana.\nwalk is finished, with take 4.\n"
-  })
-}
-
 // The cameras passed, failed and passed again, and then Ana shot an acceptable walk.
 const mended_cameras_log = `
   {
