@@ -1,13 +1,15 @@
 // These tests run the real main on a simulated machine.
 import tasks
 import server/scenarios {
-  check_all_or_nothing, check_concurrent, read_file, read_file_bytes, run_command, start_command,
-  write_file,
+  check_all_or_nothing, check_concurrent, move_clock, read_file, read_file_bytes, run_command,
+  start_command, write_file,
 }
 import ./end_to_end/helpers {
   expect_error, expect_no_save, expect_refused, expect_wrong_command_line, no_such_time, read_log,
-  retake, run_all, unknown_anna, unknown_wlak, with_no_log, with_stage, without_times,
+  retake, run_all, unknown_anna, unknown_wlak, with_no_log, with_stage, with_performers,
+  without_times,
 }
+import ./stage_time
 
 test "names match in any case, and keep their first spelling" with scenarios {
   with_stage(() => {
@@ -470,33 +472,17 @@ test "a log that was edited to give a performer a blank or unprintable name is r
   )
 }
 
-// The cameras passed, failed and passed again, and then Ana shot an acceptable walk.
-const mended_cameras_log = `
-  {
-    "departures": { "Ana": "2099-01-15T04:00:00.000Z", "Tama": "2099-01-12T23:30:00.000Z" },
-    "moves": [
-      { "name": "walk", "cast": ["Ana"], "is_dropped": false, "takes": [
-        { "number": 1, "rating": "ok", "cast": ["Ana"], "position": 3, "at": "2027-01-06T21:00:00.000Z" }
-      ] }
-    ],
-    "checks": [
-      { "equipment": "cameras", "finding": "passed", "at": "2027-01-06T21:00:00.000Z" },
-      { "equipment": "cameras", "finding": "failed", "at": "2027-01-06T21:00:00.000Z" },
-      { "equipment": "cameras", "finding": "passed", "at": "2027-01-06T21:00:00.000Z" }
-    ]
-  }
-  `
-
-// Runs a scene on a log that was saved earlier.
-fn with_log(saved: Str, scene: fn()) {
-  with_no_log(() => {
-    write_file("retake.json", saved)
+// The cameras failed and were mended yesterday, and then Ana shot an acceptable walk.
+fn with_mended_cameras(scene: fn()) {
+  with_stage(() => {
+    run_all(["cameras pass", "cameras fail", "cameras pass", "take walk ok"])
+    move_clock(24h)
     scene()
   })
 }
 
 test "a take that's logged late is in doubt by a fault that has since been mended" with scenarios {
-  with_log(mended_cameras_log, () => {
+  with_mended_cameras(() => {
     expect retake("take walk best --after 1") == """
       walk take 2: best, with Ana.
       It's in doubt, by check 2: the cameras FAILED.
@@ -509,7 +495,7 @@ test "a take that's logged late is in doubt by a fault that has since been mende
 }
 
 test "amending a take moves it only if its place is given" with scenarios {
-  with_log(mended_cameras_log, () => {
+  with_mended_cameras(() => {
     _ = retake("take walk ok --after 1")
     expect retake("amend walk 2 best").contains("It's in doubt, by check 2")
     expect retake("amend walk 2 best --after 0")
@@ -518,7 +504,7 @@ test "amending a take moves it only if its place is given" with scenarios {
 }
 
 test "a take's place is 0 or the number of a check, even a void one" with scenarios {
-  with_log(mended_cameras_log, () => {
+  with_mended_cameras(() => {
     for number in ["4", "-1", "1.5", "99999999999999999999"] {
       expect_refused("take walk best --after {number}", "there's no check {number}")
       expect_refused("amend walk 1 best Tama --after {number}", "there's no check {number}")
@@ -555,69 +541,55 @@ test "checks that were logged out of order can be voided and logged again" with 
   })
 }
 
-// Ana shot walk and Tama shot run. Then Ana's markers failed, which was logged as Tama's.
-const wrong_performer_log = `
-  {
-    "departures": { "Ana": "2099-01-15T04:00:00.000Z", "Tama": "2099-01-12T23:30:00.000Z" },
-    "moves": [
-      { "name": "walk", "cast": ["Ana"], "is_dropped": false, "takes": [
-        { "number": 1, "rating": "best", "cast": ["Ana"], "position": 0, "at": "2027-01-06T21:00:00.000Z" }
-      ] },
-      { "name": "run", "cast": ["Tama"], "is_dropped": false, "takes": [
-        { "number": 1, "rating": "best", "cast": ["Tama"], "position": 0, "at": "2027-01-06T21:00:00.000Z" }
-      ] }
-    ],
-    "checks": [
-      { "equipment": { "markers": "Tama" }, "finding": "failed", "at": "2027-01-06T21:00:00.000Z" },
-      { "equipment": { "markers": "Ana" }, "finding": "passed", "at": "2027-01-06T21:00:00.000Z" },
-      { "equipment": "cameras", "finding": "passed", "at": "2027-01-06T21:00:00.000Z" }
-    ]
-  }
-  `
-
 test "a check that's given to the right performer reaches their takes, and clears the other's"
     with scenarios {
-  with_log(wrong_performer_log, () => {
+  with_performers(() => {
+    run_all(["move walk Ana", "move run Tama", "take walk best", "take run best"])
+    run_all(["markers Tama fail", "markers Ana pass", "cameras pass"])
+    logged = stage_time.show(Clock.now())
+    move_clock(24h)
     expect retake("amend-check 1 fail ana") == """
       Check 1: Ana's markers FAILED.
         walk  doubt on take 1  RESHOOT
         run   take 1 cleared   now uses take 1
 
-      Ana (leaves Thu 15 Jan 2099 17:00)
+      Ana (leaves Fri 16 Jan 2099 17:00)
         walk  next take 2  RESHOOT: doubt on take 1
 
       1 move left to shoot in all.
 
       """
     expect retake("checks") == """
-      #1  Thu 7 Jan 2027 10:00  Ana's markers FAILED
-      #2  Thu 7 Jan 2027 10:00  Ana's markers passed
-      #3  Thu 7 Jan 2027 10:00  the cameras passed
+      #1  {logged}  Ana's markers FAILED
+      #2  {logged}  Ana's markers passed
+      #3  {logged}  the cameras passed
 
       """
   })
 }
 
 test "a check is given to nobody if it's of the cameras, or the name is unknown" with scenarios {
-  with_log(wrong_performer_log, () => {
-    expect_refused("amend-check 3 fail Ana", "a camera check can't be given to a performer")
+  with_performers(() => {
+    run_all(["markers Tama fail", "cameras pass"])
+    expect_refused("amend-check 2 fail Ana", "a camera check can't be given to a performer")
     expect_refused("amend-check 1 pass Anna", unknown_anna)
   })
 }
 
 test "a misspelled name is announced as new, and so is a fault that reaches no take"
     with scenarios {
-  with_log(wrong_performer_log, () => {
+  with_stage(() => {
+    _ = retake("take duel best")
     expect retake("performer Anna 2099-01-14 09:00")
       == "New performer: Anna leaves Wed 14 Jan 2099 09:00.\n"
     expect retake("markers Anna fail") == """
-      Check 4: Anna's markers FAILED.
+      Check 1: Anna's markers FAILED.
       New takes with Anna's markers are in doubt until a good check is logged.
       No take has Anna in it.
 
       """
     expect retake("refit anna slipped")
-      == "Check 5: Anna's markers had SLIPPED, and were refitted.\nNo take has Anna in it.\n"
+      == "Check 2: Anna's markers had SLIPPED, and were refitted.\nNo take has Anna in it.\n"
     expect retake("move wlak Ana") == "New move: wlak is planned for Ana.\n"
   })
 }
@@ -632,8 +604,8 @@ test "a dropped move isn't new when it comes back, and its takes still count" wi
 }
 
 test "planning a move that's finished says so, since it won't be on anyone's list" with scenarios {
-  with_log(mended_cameras_log, () => {
-    _ = retake("take walk best --after 0")
+  with_stage(() => {
+    run_all(["cameras pass", "take walk ok", "take walk best --after 0"])
     expect retake("move walk Tama") == "walk is planned for Tama.\nwalk is finished, with take 2.\n"
     _ = retake("drop walk")
     expect retake("move walk Ana") == "walk is planned for Ana.\nwalk is finished, with take 2.\n"
@@ -742,34 +714,13 @@ test "whatever fails, a setting is saved whole or not at all" with scenarios {
   })
 }
 
-// Tama has finished three moves, which no check has vouched for. It was saved before there were
-// stage hours.
-const tight_day_log = `
-  {
-    "departures": { "Ana": "2099-01-15T04:00:00.000Z", "Tama": "2099-01-12T23:30:00.000Z" },
-    "moves": [
-      { "name": "walk", "cast": ["Ana"], "is_dropped": false, "takes": [] },
-      { "name": "idle", "cast": ["Ana"], "is_dropped": false, "takes": [] },
-      { "name": "jump", "cast": ["Ana"], "is_dropped": false, "takes": [] },
-      { "name": "duel", "cast": ["Ana", "Tama"], "is_dropped": false, "takes": [] },
-      { "name": "fall", "cast": ["Tama"], "is_dropped": false, "takes": [] },
-      { "name": "roll", "cast": ["Tama"], "is_dropped": true, "takes": [] },
-      { "name": "run", "cast": ["Tama"], "is_dropped": false, "takes": [
-        { "number": 1, "rating": "best", "cast": ["Tama"], "position": 0, "at": "2027-01-06T21:00:00.000Z" }
-      ] },
-      { "name": "skip", "cast": ["Tama"], "is_dropped": false, "takes": [
-        { "number": 1, "rating": "best", "cast": ["Tama"], "position": 0, "at": "2027-01-06T21:00:00.000Z" }
-      ] },
-      { "name": "hop", "cast": ["Tama"], "is_dropped": false, "takes": [
-        { "number": 1, "rating": "best", "cast": ["Tama"], "position": 0, "at": "2027-01-06T21:00:00.000Z" }
-      ] }
-    ],
-    "checks": []
-  }
-  `
-
+// Tama is only here from 11:10 to 12:30, with two moves to shoot. He has finished three more, which
+// no check has vouched for.
 fn with_tight_day(scene: fn()) {
-  with_log(tight_day_log, () => {
+  with_performers(() => {
+    run_all(["move walk Ana", "move idle Ana", "move jump Ana", "move duel Ana Tama"])
+    run_all(["performer Tama 2099-01-13 12:30", "move fall Tama", "move roll Tama", "drop roll"])
+    for move in ["run", "skip", "hop"] { run_all(["move {move} Tama", "take {move} best"]) }
     _ = retake("hours 2099-01-13 11:00 11:45 12:00 13:00")
     expect retake("minutes 30 Duel") == "duel takes 30 min.\n"
     expect retake("minutes 10") == "The usual move takes 10 min.\n"
@@ -902,37 +853,25 @@ test "a log that was edited to choose a take that isn't there is refused" with s
   )
 }
 
-// Ana's first walk is acceptable, and the cameras passed before her two best ones. It was saved
-// before takes could be chosen.
-const three_walks_log = `
-  {
-    "departures": { "Ana": "2099-01-15T04:00:00.000Z", "Tama": "2099-01-12T23:30:00.000Z" },
-    "moves": [
-      { "name": "walk", "cast": ["Ana"], "is_dropped": false, "takes": [
-        { "number": 1, "rating": "ok", "cast": ["Ana"], "position": 0, "at": "2027-01-06T21:00:00.000Z" },
-        { "number": 2, "rating": "best", "cast": ["Ana"], "position": 1, "at": "2027-01-06T21:00:00.000Z" },
-        { "number": 3, "rating": "best", "cast": ["Ana"], "position": 1, "at": "2027-01-06T21:00:00.000Z" }
-      ] },
-      { "name": "duel", "cast": ["Ana", "Tama"], "is_dropped": false, "takes": [
-        { "number": 1, "rating": "best", "cast": ["Ana", "Tama"], "position": 1, "at": "2027-01-06T21:00:00.000Z" }
-      ] },
-      { "name": "jump", "cast": ["Ana"], "is_dropped": false, "takes": [] },
-      { "name": "roll", "cast": ["Tama"], "is_dropped": true, "takes": [
-        { "number": 1, "rating": "best", "cast": ["Tama"], "position": 1, "at": "2027-01-06T21:00:00.000Z" }
-      ] }
-    ],
-    "checks": [{ "equipment": "cameras", "finding": "passed", "at": "2027-01-06T21:00:00.000Z" }]
-  }
-  `
+// Ana's first walk is acceptable, and the cameras passed before her two best ones. Of the other
+// moves, duel is finished, jump hasn't been shot, and roll is dropped.
+fn with_three_walks(scene: fn()) {
+  with_performers(() => {
+    run_all(["move walk Ana", "move duel Ana Tama", "move jump Ana", "move roll Tama"])
+    run_all(["take walk ok", "cameras pass", "take walk best", "take walk best"])
+    run_all(["take duel best", "take roll best", "drop roll"])
+    scene()
+  })
+}
 
 test "a chosen take is used until the choice is cleared, and its checks are the ones to make"
     with scenarios {
-  with_log(three_walks_log, () => {
+  with_three_walks(() => {
     expect retake("use WALK 1") == "walk is finished, with take 1 (chosen).\n"
     expect retake("take walk best")
       == "walk take 4: best, with Ana.\nwalk is finished, with take 1 (chosen).\n"
     expect retake("list Ana") == """
-      Ana (leaves Thu 15 Jan 2099 17:00)
+      Ana (leaves Fri 16 Jan 2099 17:00)
         jump  next take 1  not shot yet
 
       1 move left to shoot with Ana.
@@ -954,7 +893,7 @@ test "a chosen take is used until the choice is cleared, and its checks are the 
 
 test "picks marks a chosen take in a last column, but not the take that stands in for one"
     with scenarios {
-  with_log(three_walks_log, () => {
+  with_three_walks(() => {
     _ = retake("use walk 1")
     expect retake("picks") == """
       walk  take 1  ok    cameras unchecked, Ana unchecked           chosen
@@ -974,7 +913,7 @@ test "picks marks a chosen take in a last column, but not the take that stands i
 }
 
 test "a move keeps its choice when it's recast, or dropped and brought back" with scenarios {
-  with_log(three_walks_log, () => {
+  with_three_walks(() => {
     run_all(["use walk 1", "use walk 2", "move walk Tama", "drop walk"])
     expect retake("move walk Ana")
       == "walk is planned for Ana.\nwalk is finished, with take 2 (chosen).\n"
@@ -982,7 +921,7 @@ test "a move keeps its choice when it's recast, or dropped and brought back" wit
 }
 
 test "a choice needs a move that's wanted, and a take that it has" with scenarios {
-  with_log(three_walks_log, () => {
+  with_three_walks(() => {
     for number in ["0", "4", "9"] {
       expect_refused("use walk {number}", "walk has no take {number}")
     }
@@ -1000,7 +939,7 @@ test "a choice needs a move that's wanted, and a take that it has" with scenario
 }
 
 test "a take that's rejected or in doubt can't be chosen" with scenarios {
-  with_log(three_walks_log, () => {
+  with_three_walks(() => {
     run_all(["use walk 1", "amend walk 2 reject", "cameras fail"])
     expect_refused("use walk 2", "walk take 2 can't be used, since it's rated reject")
     expect_refused("use walk 3", "walk take 3 can't be used, since it's in doubt, by check 2")
@@ -1009,7 +948,7 @@ test "a take that's rejected or in doubt can't be chosen" with scenarios {
 
 test "a chosen take that goes bad is passed over, and used again once it's put right"
     with scenarios {
-  with_log(three_walks_log, () => {
+  with_three_walks(() => {
     run_all(["use walk 2", "use duel 1"])
     expect retake("cameras fail").contains("""
         walk  doubt on takes 2, 3  falls back to take 1
@@ -1029,36 +968,24 @@ test "a chosen take that goes bad is passed over, and used again once it's put r
 
 test "whatever fails, a choice is saved whole or not at all" with scenarios {
   command = each("use walk 2", "use walk")
-  with_log(three_walks_log, () => {
-    _ = retake("use walk 1")
+  with_stage(() => {
+    run_all(["take walk ok", "take walk best", "take walk best", "use walk 1"])
     check_all_or_nothing(command, reads: ["picks"])
   })
 }
 
 test "a choice and another command at once act as if one ran after the other" with scenarios {
   other = each("use walk 1", "use duel 1", "cameras fail", "drop walk")
-  with_log(three_walks_log, () => check_concurrent("use walk 2", other, reads: ["picks", "list"]))
+  with_stage(() => {
+    run_all(["take walk ok", "cameras pass", "take walk best", "take walk best", "take duel best"])
+    check_concurrent("use walk 2", other, reads: ["picks", "list"])
+  })
 }
-
-// Ana shot walk, and then the cameras and her markers were logged as passing.
-const passed_checks_log = `
-  {
-    "departures": { "Ana": "2099-01-15T04:00:00.000Z", "Tama": "2099-01-12T23:30:00.000Z" },
-    "moves": [
-      { "name": "walk", "cast": ["Ana"], "is_dropped": false, "takes": [
-        { "number": 1, "rating": "best", "cast": ["Ana"], "position": 0, "at": "2027-01-06T21:00:00.000Z" }
-      ] }
-    ],
-    "checks": [
-      { "equipment": "cameras", "finding": "passed", "at": "2027-01-06T21:00:00.000Z" },
-      { "equipment": { "markers": "Ana" }, "finding": "passed", "at": "2027-01-06T21:00:00.000Z" }
-    ]
-  }
-  `
 
 test "a fault that follows a pass, with no take between, says which check shields the takes"
     with scenarios {
-  with_log(passed_checks_log, () => {
+  with_stage(() => {
+    run_all(["take walk best", "cameras pass", "markers Ana pass"])
     expect retake("cameras fail") == """
       Check 3: the cameras FAILED.
       New takes with the cameras are in doubt until a good check is logged.
@@ -1130,27 +1057,18 @@ test "of several operators who find no log at once, just one is told that they s
 }
 
 // The director chose Ana's second walk, which came after the cameras passed. Tama's haka is still
-// to shoot, in the one hour that the stage has.
-const chosen_walk_log = `
-  {
-    "departures": { "Ana": "2099-01-15T04:00:00.000Z", "Tama": "2099-01-12T23:30:00.000Z" },
-    "moves": [
-      { "name": "walk", "cast": ["Ana"], "is_dropped": false, "chosen": 2, "takes": [
-        { "number": 1, "rating": "ok", "cast": ["Ana"], "position": 0, "at": "2027-01-06T21:00:00.000Z" },
-        { "number": 2, "rating": "best", "cast": ["Ana"], "position": 1, "at": "2027-01-06T21:00:00.000Z" }
-      ] },
-      { "name": "haka", "cast": ["Tama"], "is_dropped": false, "takes": [] }
-    ],
-    "checks": [{ "equipment": "cameras", "finding": "passed", "at": "2027-01-06T21:00:00.000Z" }],
-    "hours": { "2099-01-13": [{ "from": "2099-01-12T22:00:00.000Z", "to": "2099-01-12T23:00:00.000Z" }] },
-    "usual_minutes": 5,
-    "arrivals": {}
-  }
-  `
+// to shoot.
+fn with_chosen_walk(scene: fn()) {
+  with_performers(() => {
+    run_all(["move walk Ana", "move haka Tama"])
+    run_all(["take walk ok", "cameras pass", "take walk best", "use walk 2"])
+    scene()
+  })
+}
 
 test "a check says that it has cost the director's choice, and a correction that it's back"
     with scenarios {
-  with_log(chosen_walk_log, () => {
+  with_chosen_walk(() => {
     expect retake("cameras fail") == """
       Check 2: the cameras FAILED.
       New takes with the cameras are in doubt until a good check is logged.
@@ -1180,8 +1098,8 @@ test "a check says that it has cost the director's choice, and a correction that
 
 test "a stand-in's list names a lost choice that they're in, after any move that won't fit"
     with scenarios {
-  with_log(chosen_walk_log, () => {
-    run_all(["minutes 90", "cameras fail"])
+  with_chosen_walk(() => {
+    run_all(["hours 2099-01-13 11:00 12:00", "minutes 90", "cameras fail"])
     expect not retake("list Tama").contains("chosen")
     _ = retake("amend walk 2 reject Tama")
     expect retake("list Tama")
@@ -1192,7 +1110,8 @@ test "a stand-in's list names a lost choice that they're in, after any move that
 }
 
 test "an earlier departure says that a move no longer fits" with scenarios {
-  with_log(chosen_walk_log, () => {
+  with_performers(() => {
+    run_all(["move haka Tama", "hours 2099-01-13 11:00 12:00"])
     expect retake("performer Tama 2099-01-13 11:02")
       == "Tama leaves Tue 13 Jan 2099 11:02.\n1 move WON'T FIT in the schedule (5 min).\n"
     expect retake("performer Tama 2099-01-13 11:05") == "Tama leaves Tue 13 Jan 2099 11:05.\n"
@@ -1200,7 +1119,8 @@ test "an earlier departure says that a move no longer fits" with scenarios {
 }
 
 test "asking for a day's hours reports them, and leaves the log as it was" with scenarios {
-  with_log(chosen_walk_log, () => {
+  with_stage(() => {
+    _ = retake("hours 2099-01-13 11:00 12:00")
     expect_no_save(() => {
       expect retake("hours 2099-01-13") == "Stage hours on Tue 13 Jan 2099: 11:00-12:00.\n"
       expect retake("hours 2099-01-14") == "No stage hours on Wed 14 Jan 2099.\n"
@@ -1209,7 +1129,8 @@ test "asking for a day's hours reports them, and leaves the log as it was" with 
 }
 
 test "only --clear by itself clears a day, and it warns of what then won't fit" with scenarios {
-  with_log(chosen_walk_log, () => {
+  with_performers(() => {
+    run_all(["move haka Tama", "hours 2099-01-13 11:00 12:00", "performer Tama 2099-01-13 12:30"])
     for times in ["11:00", "11:00 12:00"] {
       expect_wrong_command_line("hours 2099-01-13 {times} --clear")
     }
