@@ -1,15 +1,10 @@
 // These tests run the real main on a simulated machine.
-import tasks
-import server/scenarios {
-  check_all_or_nothing, check_concurrent, move_clock, read_file, read_file_bytes, run_command,
-  start_command, write_file,
-}
+import server/scenarios { move_clock, run_command }
+import /src/stage_time
 import ./end_to_end/helpers {
-  expect_error, expect_no_save, expect_refused, expect_wrong_command_line, no_such_time, read_log,
-  retake, run_all, unknown_anna, unknown_wlak, with_no_log, with_stage, with_performers,
-  without_times,
+  expect_no_save, expect_refused, expect_wrong_command_line, no_such_time, retake, run_all,
+  unknown_anna, unknown_wlak, with_performers, with_stage, with_tight_day, without_times,
 }
-import ./stage_time
 
 test "names match in any case, and keep their first spelling" with scenarios {
   with_stage(() => {
@@ -27,30 +22,6 @@ test "a bad cast, name or time is refused" with scenarios {
     expect_refused("performer Ana 2027-09-26 02:30", no_such_time)
     expect_wrong_command_line("move ' ' Ana")
     expect_wrong_command_line("performer Ana 2027-02-30 10:00")
-  })
-}
-
-test "only adding a performer starts a log" with scenarios {
-  with_stage(() => {
-    expect_error(
-      "--file other.json move run Ana",
-      3,
-      "there's no log here. Name it with --file, or start one with `retake performer`",
-    )
-    expect read_file("other.json") is none
-    _ = retake("--file other.json performer Ana 2099-01-16 17:00")
-    expect read_file("other.json") is not none
-  })
-}
-
-test "a damaged log is reported and never replaced" with scenarios {
-  with_stage(() => {
-    saved = read_log()
-    damaged = each("", saved.first_bytes(90), saved.replace(`"Tama": `, `"Tame": `))
-    write_file("retake.json", damaged)
-    outcome = run_command("performer Ana 2099-01-16 18:00")
-    expect outcome.exit_code == 3 and outcome.stderr.contains("the log is damaged")
-    expect read_file("retake.json") == damaged
   })
 }
 
@@ -78,24 +49,6 @@ test "a take with a misspelled move, performer or rating is refused" with scenar
     expect_refused("take wlak ok", unknown_wlak)
     expect_refused("take walk ok Anna", unknown_anna)
     expect_wrong_command_line("take walk great")
-  })
-}
-
-test "operators who log at the same time get different numbers" with scenarios {
-  with_stage(() => {
-    answers = tasks.map([1, 2, 3, 4], _ => retake("take walk reject"))
-    expect answers.sorted() == [1, 2, 3, 4].map(number => {
-      "walk take {number}: reject, with Ana.\nwalk is still to shoot.\n"
-    })
-  })
-}
-
-test "a take is kept even if its answer can't be printed" with scenarios {
-  with_stage(() => {
-    process = start_command("take walk ok")
-    process.close_output()
-    expect process.wait_for_exit(1m) == 4
-    expect retake("take walk ok").starts_with("walk take 2")
   })
 }
 
@@ -248,60 +201,6 @@ test "takes remember their calibrations" with scenarios {
   })
 }
 
-// Commands that may run at the same time on the same log.
-table Concurrent | arguments: Str {
-  take_walk      | "take walk ok"
-  fail_cameras   | "cameras fail"
-  plan_run       | "move run Ana"
-  list           | "list"
-}
-
-test "two commands at once act as if one ran after the other" with scenarios {
-  (first, second) = (each(Concurrent.all), each(Concurrent.all))
-  with_stage(() => {
-    check_concurrent(first.arguments, second.arguments, reads: ["list", "picks", "checks"])
-  })
-}
-
-test "whatever fails, a take or a check is saved whole or not at all" with scenarios {
-  command = each("take walk ok", "cameras fail")
-  with_stage(() => {
-    _ = retake("take haka ok")
-    check_all_or_nothing(command, reads: ["list", "picks"])
-  })
-}
-
-test "whatever fails, each other change is saved whole or not at all" with scenarios {
-  set_time_limit(120s)
-  command = each(
-    "performer Tama 2099-01-17 09:00",
-    "move run Ana",
-    "drop walk",
-    "markers Tama fail",
-    "refit Tama slipped",
-    "amend haka 1 reject",
-    "amend haka 1 ok --after 1",
-    "amend-check 1 fail",
-    "amend-check 2 fail Tama",
-  )
-  with_stage(() => {
-    run_all(["take haka ok", "cameras pass", "markers Ana pass"])
-    check_all_or_nothing(command, reads: ["list", "picks"])
-  })
-}
-
-test "a new log survives faults, and two operators who start it at once" with scenarios {
-  is_race = each(false, true)
-  with_no_log(() => {
-    (first, second) = ("performer Ana 2099-01-16 17:00", "performer Tama 2099-01-14 12:30")
-    if is_race {
-      check_concurrent(first, second, reads: ["list Ana", "list Tama"])
-    } else {
-      check_all_or_nothing(first, reads: ["list Ana"])
-    }
-  })
-}
-
 test "a director's second thoughts reopen a move" with scenarios {
   with_stage(() => {
     _ = retake("take walk best Tama")
@@ -406,70 +305,6 @@ test "a performer's list names their markers when they stay past their time" wit
 
       """
   })
-}
-
-test "a log that was edited to reuse a number or misplace a take is refused" with scenarios {
-  with_stage(() => {
-    run_all(["take walk ok", "take walk ok"])
-    saved = read_log()
-    write_file(
-      "retake.json",
-      each(
-        saved.replace(`"number": 2`, `"number": 1`),
-        saved.replace(`"position": 0`, `"position": 1`),
-      ),
-    )
-    expect run_command(each("list", "take walk ok")).exit_code == 3
-  })
-}
-
-// Logs a take of Ana's and a fault in her markers, and then edits the log as a person might. Both
-// a command that reads it and one that changes it have to refuse it, and say why.
-fn expect_edit_refused(from: Str, to: Str, reason: Str) {
-  with_stage(() => {
-    run_all(["take walk ok", "refit Ana slipped"])
-    saved = json.encode(load(read_file_bytes("retake.json"), :picks))
-    expect saved.contains(from)
-    write_file("retake.json", saved.replace(from, to))
-    for arguments in ["list", "take walk ok"] {
-      expect_error(arguments, 3, "the log is damaged, and was left as it is: {reason}")
-    }
-  })
-}
-
-test "a log that was edited to misspell a check's performer is refused" with scenarios {
-  expect_edit_refused(
-    `"markers":"Ana"`,
-    each(`"markers":"ana"`, `"markers":"Ana "`, `"markers":"Anna"`),
-    `breaks a rule on "departures" and "checks"`,
-  )
-}
-
-test "a log that was edited to refit the cameras is refused" with scenarios {
-  expect_edit_refused(`{"markers":"Ana"}`, `"cameras"`, `breaks a rule on "checks"`)
-}
-
-test "a log that was edited to give two moves one name is refused" with scenarios {
-  name = each("walk", "WALK", "walk ")
-  expect_edit_refused(`"name":"duel"`, `"name":` + json.quote(name), "two moves are called {name}")
-}
-
-test "a log that was edited to give two performers one name is refused" with scenarios {
-  expect_edit_refused(
-    `"departures":{`,
-    `"departures":{"ana":"2099-01-01T00:00:00Z",`,
-    "two performers are called Ana",
-  )
-}
-
-test "a log that was edited to give a performer a blank or unprintable name is refused"
-    with scenarios {
-  name = each("", " ", "Mere\nRangi", "\u{1b}[2JMere")
-  expect_edit_refused(
-    `"departures":{`,
-    `"departures":{` + json.quote(name) + `:"2099-01-01T00:00:00Z",`,
-    `breaks a rule on "departures"`,
-  )
 }
 
 // The cameras failed and were mended yesterday, and then Ana shot an acceptable walk.
@@ -647,16 +482,6 @@ test "hours have to pair up, each later than the last, at times that the clocks 
   })
 }
 
-test "a log that was edited to give a day no stretch, or a backward one, is refused"
-    with scenarios {
-  stretches = each("[]", `[{"from":"2099-01-13T01:00:00Z","to":"2099-01-13T00:00:00Z"}]`)
-  expect_edit_refused(
-    `"hours":{`,
-    `"hours":{"2099-01-13":` + stretches,
-    `"hours.*": needs a stretch, and each time later than the last`,
-  )
-}
-
 test "a move takes from 1 to 600 minutes, even if it's dropped" with scenarios {
   with_stage(() => {
     _ = retake("drop duel")
@@ -676,56 +501,12 @@ test "a move takes from 1 to 600 minutes, even if it's dropped" with scenarios {
   })
 }
 
-test "a log that was edited to give a move no time is refused" with scenarios {
-  expect_edit_refused(
-    `"name":"duel"`,
-    `"name":"duel","minutes":0`,
-    `"moves[2].minutes": must be 1 to 600`,
-  )
-}
-
 test "a known performer may arrive at any time that the clocks show" with scenarios {
   with_stage(() => {
     expect retake("arrives tama 2099-01-13 11:10") == "Tama arrives Tue 13 Jan 2099 11:10.\n"
     expect retake("arrives Tama 2099-01-15 09:00") == "Tama arrives Thu 15 Jan 2099 09:00.\n"
     expect_refused("arrives Anna 2099-01-13 11:10", unknown_anna)
     expect_refused("arrives Ana 2027-09-26 02:30", no_such_time)
-  })
-}
-
-test "a log that was edited to misspell who arrives is refused" with scenarios {
-  expect_edit_refused(
-    `"arrivals":{`,
-    `"arrivals":{"ana":"2099-01-01T00:00:00Z"`,
-    `breaks a rule on "departures" and "arrivals"`,
-  )
-}
-
-test "whatever fails, a setting is saved whole or not at all" with scenarios {
-  command = each(
-    "hours 2099-01-13 09:00 12:00",
-    "hours 2099-01-13 --clear",
-    "minutes 30 duel",
-    "arrives Tama 2099-01-13 11:10",
-  )
-  with_stage(() => {
-    _ = retake("hours 2099-01-13 10:00 13:00")
-    check_all_or_nothing(command, reads: ["schedule"])
-  })
-}
-
-// Tama is only here from 11:10 to 12:30, with two moves to shoot. He has finished three more, which
-// no check has vouched for.
-fn with_tight_day(scene: fn()) {
-  with_performers(() => {
-    run_all(["move walk Ana", "move idle Ana", "move jump Ana", "move duel Ana Tama"])
-    run_all(["performer Tama 2099-01-13 12:30", "move fall Tama", "move roll Tama", "drop roll"])
-    for move in ["run", "skip", "hop"] { run_all(["move {move} Tama", "take {move} best"]) }
-    _ = retake("hours 2099-01-13 11:00 11:45 12:00 13:00")
-    expect retake("minutes 30 Duel") == "duel takes 30 min.\n"
-    expect retake("minutes 10") == "The usual move takes 10 min.\n"
-    _ = retake("arrives tama 2099-01-13 11:10")
-    scene()
   })
 }
 
@@ -832,25 +613,12 @@ test "once the hours have passed nothing fits, and takes can still be logged" wi
   })
 }
 
-test "a setting and a failed check at once act as if one ran after the other" with scenarios {
-  setting = each("hours 2099-01-13 11:00 12:00", "minutes 5 duel", "arrives Tama 2099-01-13 12:00")
-  with_tight_day(() => check_concurrent(setting, "refit Tama slipped", reads: ["schedule"]))
-}
-
 test "a move keeps its time when it's recast or dropped, and a new departure keeps the arrival"
     with scenarios {
   with_tight_day(() => {
     run_all(["drop duel", "move duel Tama", "performer Tama 2099-01-13 12:45"])
     expect retake("schedule").contains("Tue 13 Jan 2099 11:10  duel  30 min  Tama\n")
   })
-}
-
-test "a log that was edited to choose a take that isn't there is refused" with scenarios {
-  expect_edit_refused(
-    `"name":"walk"`,
-    `"name":"walk","chosen":` + each("0", "2"),
-    `"moves[0]": breaks a rule on "takes" and "chosen"`,
-  )
 }
 
 // Ana's first walk is acceptable, and the cameras passed before her two best ones. Of the other
@@ -966,22 +734,6 @@ test "a chosen take that goes bad is passed over, and used again once it's put r
   })
 }
 
-test "whatever fails, a choice is saved whole or not at all" with scenarios {
-  command = each("use walk 2", "use walk")
-  with_stage(() => {
-    run_all(["take walk ok", "take walk best", "take walk best", "use walk 1"])
-    check_all_or_nothing(command, reads: ["picks"])
-  })
-}
-
-test "a choice and another command at once act as if one ran after the other" with scenarios {
-  other = each("use walk 1", "use duel 1", "cameras fail", "drop walk")
-  with_stage(() => {
-    run_all(["take walk ok", "cameras pass", "take walk best", "take walk best", "take duel best"])
-    check_concurrent("use walk 2", other, reads: ["picks", "list"])
-  })
-}
-
 test "a fault that follows a pass, with no take between, says which check shields the takes"
     with scenarios {
   with_stage(() => {
@@ -1009,50 +761,6 @@ test "a routine refit shields a dropped move's rejected take too, past a void ch
 
       """
     expect retake("refit Ana slipped") == "Check 4: Ana's markers had SLIPPED, and were refitted.\n"
-  })
-}
-
-test "the command that starts a log says so" with scenarios {
-  with_no_log(() => {
-    expect retake("performer Ana 2099-01-14 10:00")
-      == "Started a new log in retake.json.\nNew performer: Ana leaves Wed 14 Jan 2099 10:00.\n"
-  })
-}
-
-test "a run says that it started a log exactly when it made the file, and names it as given"
-    with scenarios {
-  (option, file) = each(
-    ("", "retake.json"),
-    ("--file day.json", "day.json"),
-    ("-f './Māui day.json'", "./Māui day.json"),
-    ("--file ././day.json", "././day.json"),
-  )
-  with_no_log(() => {
-    for arguments in [
-      "performer Ana 2027-09-26 02:30",
-      "cameras fail",
-      "hours 2099-01-13 11:00 12:00",
-      "list",
-      "performer Ana 2099-01-14 10:00",
-    ].repeat(2) + ["performer Tama 2099-01-14 10:00"] {
-      was_missing = read_file(file) is none
-      printed = run_command("{option} {arguments}").stdout
-      if was_missing and read_file(file) is not none {
-        expect printed.starts_with("Started a new log in {file}.\nNew performer: ")
-      } else {
-        expect not printed.contains("Started")
-      }
-    }
-
-    expect read_file(file) is not none
-  })
-}
-
-test "of several operators who find no log at once, just one is told that they started it"
-    with scenarios {
-  with_no_log(() => {
-    answers = tasks.map([1, 2, 3, 4], number => retake("performer p{number} 2099-01-14 10:00"))
-    expect answers.count(answer => answer.starts_with("Started a new log")) == 1
   })
 }
 

@@ -22,6 +22,21 @@ pub fn with_stage(scene: fn()) {
   })
 }
 
+// Tama is only here from 11:10 to 12:30, with two moves to shoot. He has finished three more, which
+// no check has vouched for.
+pub fn with_tight_day(scene: fn()) {
+  with_performers(() => {
+    run_all(["move walk Ana", "move idle Ana", "move jump Ana", "move duel Ana Tama"])
+    run_all(["performer Tama 2099-01-13 12:30", "move fall Tama", "move roll Tama", "drop roll"])
+    for move in ["run", "skip", "hop"] { run_all(["move {move} Tama", "take {move} best"]) }
+    _ = retake("hours 2099-01-13 11:00 11:45 12:00 13:00")
+    expect retake("minutes 30 Duel") == "duel takes 30 min.\n"
+    expect retake("minutes 10") == "The usual move takes 10 min.\n"
+    _ = retake("arrives tama 2099-01-13 11:10")
+    scene()
+  })
+}
+
 // Runs a command that has to succeed, and returns what it printed.
 pub fn retake(arguments: Str) -> Text {
   outcome = run_command(arguments)
