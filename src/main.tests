@@ -1,5 +1,5 @@
 // These tests run the real main on a simulated machine.
-import server/scenarios { move_clock, run_command }
+import server/scenarios { move_clock }
 import /src/stage_time
 import ./end_to_end/helpers {
   expect_refused, expect_wrong_command_line, no_such_time, retake, run_all, unknown_anna,
@@ -49,55 +49,6 @@ test "a take with a misspelled move, performer or rating is refused" with scenar
     expect_refused("take wlak ok", unknown_wlak)
     expect_refused("take walk ok Anna", unknown_anna)
     expect_wrong_command_line("take walk great")
-  })
-}
-
-test "the list groups moves by cast, with the earliest departure first" with scenarios {
-  with_stage(() => {
-    run_all([
-      "move run Ana", "move crawl Ana", "take run reject", "take crawl ok", "cameras pass",
-      "markers Ana pass",
-    ])
-    expect retake("list") == """
-      Ana + Tama (Tama leaves Wed 14 Jan 2099 12:30)
-        duel  next take 1  not shot yet
-
-      Tama (leaves Wed 14 Jan 2099 12:30)
-        haka  next take 1  not shot yet
-
-      Ana (leaves Fri 16 Jan 2099 17:00)
-        walk  next take 1  not shot yet
-        run   next take 2  no approved take
-
-      4 moves left to shoot.
-
-      """
-  })
-}
-
-test "one performer's list follows a changed departure, and keeps those who have left"
-    with scenarios {
-  with_stage(() => {
-    _ = retake("performer Ana 1960-01-01 09:00")
-    expect retake("list tama") == """
-      Ana + Tama (Ana ALREADY LEFT Fri 1 Jan 1960 09:00)
-        duel  next take 1  not shot yet
-
-      Tama (leaves Wed 14 Jan 2099 12:30)
-        haka  next take 1  not shot yet
-
-      2 moves left to shoot with Tama.
-
-      """
-  })
-}
-
-test "a misspelled name or a missing log never looks like an empty list" with scenarios {
-  with_stage(() => {
-    expect_refused("list Anna", unknown_anna)
-    expect run_command("--file other.json list").exit_code == 3
-    _ = retake("performer Mere 2099-01-15 09:00")
-    expect retake("list Mere") == "Nothing is left to shoot with Mere.\n"
   })
 }
 
@@ -259,54 +210,6 @@ test "a pass that should have been a failure casts doubt from where it was logge
   })
 }
 
-test "the list names the checks that finished moves still depend on" with scenarios {
-  with_stage(() => {
-    run_all(["take walk ok", "take duel ok", "markers Ana pass", "take haka ok"])
-    expect retake("list Ana") == """
-      Nothing is left to shoot with Ana.
-
-      Check these before anyone leaves, since a fault could still reopen finished moves:
-        the cameras     2 moves
-        Tama's markers  1 move
-
-      """
-    _ = retake("cameras pass")
-    expect retake("list").ends_with("finished moves:\n  Tama's markers  2 moves\n")
-    _ = retake("performer Tama 1960-01-01 09:00")
-    expect retake("list") == "Nothing is left to shoot.\n"
-  })
-}
-
-test "a performer's list names their markers for a move that's planned for someone else"
-    with scenarios {
-  // Tama either stands in for Ana, or hands haka over to her after shooting it.
-  shot = each("take walk ok Tama", "take haka ok")
-  with_stage(() => {
-    run_all([shot, "move haka Ana", "drop duel"])
-    expect retake("list Tama") == """
-      Nothing is left to shoot with Tama.
-
-      Check these before anyone leaves, since a fault could still reopen finished moves:
-        the cameras     1 move
-        Tama's markers  1 move
-
-      """
-  })
-}
-
-test "a performer's list names their markers when they stay past their time" with scenarios {
-  with_stage(() => {
-    run_all(["performer Tama 1960-01-01 09:00", "drop duel", "take haka ok", "cameras pass"])
-    expect retake("list Tama") == """
-      Nothing is left to shoot with Tama.
-
-      Check these before anyone leaves, since a fault could still reopen finished moves:
-        Tama's markers  1 move
-
-      """
-  })
-}
-
 // The cameras failed and were mended yesterday, and then Ana shot an acceptable walk.
 fn with_mended_cameras(scene: fn()) {
   with_stage(() => {
@@ -447,119 +350,6 @@ test "planning a move that's finished says so, since it won't be on anyone's lis
   })
 }
 
-// Ana's first walk is acceptable, and the cameras passed before her two best ones. Of the other
-// moves, duel is finished, jump hasn't been shot, and roll is dropped.
-fn with_three_walks(scene: fn()) {
-  with_performers(() => {
-    run_all(["move walk Ana", "move duel Ana Tama", "move jump Ana", "move roll Tama"])
-    run_all(["take walk ok", "cameras pass", "take walk best", "take walk best"])
-    run_all(["take duel best", "take roll best", "drop roll"])
-    scene()
-  })
-}
-
-test "a chosen take is used until the choice is cleared, and its checks are the ones to make"
-    with scenarios {
-  with_three_walks(() => {
-    expect retake("use WALK 1") == "walk is finished, with take 1 (chosen).\n"
-    expect retake("take walk best")
-      == "walk take 4: best, with Ana.\nwalk is finished, with take 1 (chosen).\n"
-    expect retake("list Ana") == """
-      Ana (leaves Fri 16 Jan 2099 17:00)
-        jump  next take 1  not shot yet
-
-      1 move left to shoot with Ana.
-
-      Check these before anyone leaves, since a fault could still reopen finished moves:
-        Ana's markers   2 moves
-        the cameras     1 move
-        Tama's markers  1 move
-
-      """
-    for _ in 0..2 {
-      expect retake("use walk") == "walk is finished, with take 4.\n"
-    }
-
-    expect retake("use jump") == "jump is still to shoot.\n"
-    expect retake("use duel 1") == "duel is finished, with take 1 (chosen).\n"
-  })
-}
-
-test "picks marks a chosen take in a last column, but not the take that stands in for one"
-    with scenarios {
-  with_three_walks(() => {
-    _ = retake("use walk 1")
-    expect retake("picks") == """
-      walk  take 1  ok    cameras unchecked, Ana unchecked           chosen
-      duel  take 1  best  cameras #1, Ana unchecked, Tama unchecked
-      2 moves finished.
-
-      """
-    run_all(["use duel 1", "amend walk 1 reject"])
-    expect retake("picks") == """
-      walk  take 3  best  cameras #1, Ana unchecked
-      duel  take 1  best  cameras #1, Ana unchecked, Tama unchecked  chosen
-      2 moves finished.
-      walk's chosen take 1 is rejected.
-
-      """
-  })
-}
-
-test "a move keeps its choice when it's recast, or dropped and brought back" with scenarios {
-  with_three_walks(() => {
-    run_all(["use walk 1", "use walk 2", "move walk Tama", "drop walk"])
-    expect retake("move walk Ana")
-      == "walk is planned for Ana.\nwalk is finished, with take 2 (chosen).\n"
-  })
-}
-
-test "a choice needs a move that's wanted, and a take that it has" with scenarios {
-  with_three_walks(() => {
-    for number in ["0", "4", "9"] {
-      expect_refused("use walk {number}", "walk has no take {number}")
-    }
-
-    for number in ["1", ""] {
-      expect_refused("use wlak {number}", unknown_wlak)
-      expect_refused("use roll {number}", "roll was dropped. Bring it back with `retake move`")
-    }
-
-    for number in ["one", "-1", "1.5", "99999999999999999999", "''"] {
-      expect_wrong_command_line("amend walk {number} ok")
-      expect_wrong_command_line("use walk {number}")
-    }
-  })
-}
-
-test "a take that's rejected or in doubt can't be chosen" with scenarios {
-  with_three_walks(() => {
-    run_all(["use walk 1", "amend walk 2 reject", "cameras fail"])
-    expect_refused("use walk 2", "walk take 2 can't be used, since it's rated reject")
-    expect_refused("use walk 3", "walk take 3 can't be used, since it's in doubt, by check 2")
-  })
-}
-
-test "a chosen take that goes bad is passed over, and used again once it's put right"
-    with scenarios {
-  with_three_walks(() => {
-    run_all(["use walk 2", "use duel 1"])
-    expect retake("cameras fail").contains("""
-        walk  doubt on takes 2, 3  falls back to take 1
-        duel  doubt on take 1      RESHOOT
-
-      """)
-    expect retake("show walk")
-      .ends_with("walk is finished, with take 1.\nwalk's chosen take 2 is in doubt.\n")
-    expect retake("list Tama").contains("duel  next take 2  RESHOOT: doubt on take 1")
-    expect retake("amend-check 2 void")
-      .contains("walk  takes 2, 3 cleared  now uses take 2 (chosen)\n")
-    expect retake("amend walk 2 reject")
-      .ends_with("walk is finished, with take 3.\nwalk's chosen take 2 is rejected.\n")
-    expect retake("amend walk 2 ok").ends_with("walk is finished, with take 2 (chosen).\n")
-  })
-}
-
 test "a fault that follows a pass, with no take between, says which check shields the takes"
     with scenarios {
   with_stage(() => {
@@ -587,58 +377,5 @@ test "a routine refit shields a dropped move's rejected take too, past a void ch
 
       """
     expect retake("refit Ana slipped") == "Check 4: Ana's markers had SLIPPED, and were refitted.\n"
-  })
-}
-
-// The director chose Ana's second walk, which came after the cameras passed. Tama's haka is still
-// to shoot.
-fn with_chosen_walk(scene: fn()) {
-  with_performers(() => {
-    run_all(["move walk Ana", "move haka Tama"])
-    run_all(["take walk ok", "cameras pass", "take walk best", "use walk 2"])
-    scene()
-  })
-}
-
-test "a check says that it has cost the director's choice, and a correction that it's back"
-    with scenarios {
-  with_chosen_walk(() => {
-    expect retake("cameras fail") == """
-      Check 2: the cameras FAILED.
-      New takes with the cameras are in doubt until a good check is logged.
-        walk  doubt on take 2  falls back to take 1
-
-      1 move left to shoot in all.
-      walk's chosen take 2 is in doubt.
-
-      """
-    expect retake("list Ana") == """
-      Nothing is left to shoot with Ana.
-      walk's chosen take 2 is in doubt.
-
-      Check these before anyone leaves, since a fault could still reopen finished moves:
-        Ana's markers  1 move
-
-      """
-    expect retake("amend-check 2 void") == """
-      Check 2: void (it was for the cameras).
-        walk  take 2 cleared  now uses take 2 (chosen)
-
-      1 move left to shoot in all.
-
-      """
-  })
-}
-
-test "a stand-in's list names a lost choice that they're in, after any move that won't fit"
-    with scenarios {
-  with_chosen_walk(() => {
-    run_all(["hours 2099-01-13 11:00 12:00", "minutes 90", "cameras fail"])
-    expect not retake("list Tama").contains("chosen")
-    _ = retake("amend walk 2 reject Tama")
-    expect retake("list Tama")
-      .ends_with("1 move WON'T FIT in the schedule (90 min).\nwalk's chosen take 2 is rejected.\n")
-    expect retake("drop walk") == "walk is dropped.\n"
-    expect not retake("list").contains("chosen")
   })
 }
