@@ -8,7 +8,8 @@ import ./moves { Minutes, Rating }
 import ./names { Name }
 import ./report
 import ./stage {
-  Refusal, Stage, amends_no_take, keeps_choices, keeps_minutes, keeps_moves, keeps_places,
+  Refusal, Stage, moves_keep_ratings_and_casts, keeps_choices, keeps_minutes, keeps_moves,
+  moves_keep_positions,
 }
 import ./stage_time
 
@@ -106,9 +107,12 @@ pub fn apply(edit stage: Stage, command: Command, now: Moment) -> Text {
   // Nothing that has been logged is lost or renumbered, and only the commands that amend it can
   // change it.
   claim keeps_moves(old stage.moves, stage.moves) and keeps_checks(old stage.checks, stage.checks)
-  claim if command is not :amend(_, _, _, _, _) { amends_no_take(old stage.moves, stage.moves) }
+  claim if command is not :amend(_, _, _, _, _) {
+    moves_keep_ratings_and_casts(old stage.moves, stage.moves)
+  }
+
   claim if command is not :amend(_, _, _, _, Place { after: some(_) }) {
-    keeps_places(old stage.moves, stage.moves)
+    moves_keep_positions(old stage.moves, stage.moves)
   }
 
   claim if command is not :amend_check(_, _, _) { keeps_findings(old stage.checks, stage.checks) }

@@ -81,7 +81,7 @@ pub fn Move.choose(edit self, number: Size?) {
 }
 
 // Every take of this move has its place among these checks.
-pub fn Move.fits(self, checks: [Check]) -> Bool {
+pub fn Move.has_takes_among(self, checks: [Check]) -> Bool {
   @takes.all(recorded => recorded.position <= checks.size)
 }
 
@@ -116,7 +116,7 @@ spec fn is_best_rated(recorded: Take, move: Move, checks: [Check]) -> Bool {
 // Returns the number of the take to use, or none if the move isn't finished. A chosen take is
 // passed over for as long as it's rejected or in doubt.
 pub fn Move.pick(self, checks: [Check]) -> Size? {
-  require @fits(checks)
+  require @has_takes_among(checks)
 
   // Whatever is chosen, no bad take finishes a move, and no move with a good one is shot again.
   claim (result is not none) == has_usable_take(self, checks)
@@ -141,7 +141,7 @@ pub fn Move.pick(self, checks: [Check]) -> Size? {
 
 // Returns the chosen take if it's being passed over.
 pub fn Move.lost_choice(self, checks: [Check]) -> Take? {
-  require @fits(checks)
+  require @has_takes_among(checks)
 
   // A choice is either used or reported, and a take that could be used is never called lost.
   claim if @chosen is some(number) { @pick(checks) == number or result == @takes[number - 1] }
@@ -153,7 +153,7 @@ pub fn Move.lost_choice(self, checks: [Check]) -> Take? {
 
 // Returns the number of the take that the ratings alone would pick.
 fn Move.best_rated(self, checks: [Check]) -> Size? {
-  require @fits(checks)
+  require @has_takes_among(checks)
   claim (result is not none) == has_usable_take(self, checks)
   claim if result is some(number) {
     1 <= number <= @takes.size and is_usable(@takes[number - 1], checks)

@@ -4,6 +4,11 @@ import ./moves { Minutes }
 import ./shots { is_remaining }
 import ./stage { Stage }
 
+const micros_per_minute = 60_000_000
+
+// No Moment is later than this many microseconds from 1970.
+const last_moment_micros = 1 << 59
+
 // `move` is an index into the stage's moves.
 pub data Slot { move: Size, start: Moment, end: Moment }
 
@@ -40,7 +45,7 @@ spec fn can_shoot(stage: Stage, move: Size, start: Moment) -> Bool {
 }
 
 spec fn is_minute_from(now: Moment, at: Moment) -> Bool {
-  now <= at and at.micros() % 60_000_000 == 0
+  now <= at and at.micros() % micros_per_minute == 0
 }
 
 spec fn can_start(job: Job, stretches: [Stretch], at: Moment) -> Bool {
@@ -129,9 +134,12 @@ spec fn is_slot_for(slot: Slot, job: Job, stretches: [Stretch]) -> Bool {
 }
 
 // The jobs are in the list's order, and the stretches may be in any.
-fn place(jobs: [Job], stretches: [Stretch], now: Moment) -> Schedule {
+fn assign_slots(jobs: [Job], stretches: [Stretch], now: Moment) -> Schedule {
   spec order = jobs.map(job => job.move)
-  proved require every job in jobs { job.length > 0s and job.length.micros() % 60_000_000 == 0 }
+  proved require every job in jobs {
+    job.length > 0s and job.length.micros() % micros_per_minute == 0
+  }
+
   proved require every i in 0..jobs.size {
     every j in 0..i { jobs[j].move != jobs[i].move }
   }
@@ -159,10 +167,11 @@ fn place(jobs: [Job], stretches: [Stretch], now: Moment) -> Schedule {
 
   var waiting = copy jobs, slots = List<Slot>(), at = now.round_up(1m)
   loop {
-    decreases (waiting.size, (1 << 59) - at.micros())
+    decreases (waiting.size, last_moment_micros - at.micros())
 
     // Rounding up stops at the last Moment that there is, when nothing can start.
-    invariant now <= at and (at.micros() % 60_000_000 == 0 or at.micros() == 1 << 59)
+    invariant now <= at
+      and (at.micros() % micros_per_minute == 0 or at.micros() == last_moment_micros)
     invariant every job in waiting { jobs.has(job) }
     invariant every slot in slots {
       slot.start < slot.end <= at
@@ -232,7 +241,7 @@ pub fn plan(stage: Stage, now: Moment) -> Schedule {
   }
 
   jobs = shots.in_order(stage).map(move => job_for(stage, move, now))
-  place(jobs, stretches_of(stage), now)
+  assign_slots(jobs, stretches_of(stage), now)
 }
 
 fn stretches_of(stage: Stage) -> List<Stretch> {

@@ -199,7 +199,7 @@ fn can_check(stage: Stage, equipment: Equipment, performer: Text?, now: Moment) 
 // Returns the checks that one move is waiting for. A performer's list has only the moves that are
 // planned for them, or whose pick they're in.
 fn awaited_by(stage: Stage, move: Move, performer: Text?, now: Moment) -> List<Equipment> {
-  proved require move.fits(stage.checks)
+  proved require move.has_takes_among(stage.checks)
   claim warns_of_every_risk(result, stage, move, performer, now)
 
   if move.is_dropped { return [] }

@@ -22,7 +22,7 @@ pub type Stage {
   pub readonly arrivals: Map<Text, Moment> = Map(),  // Anyone else is here from the start.
 }
   claim every performer, _ in @departures { is_name(performer) }
-  claim every move in @moves { move.fits(@checks) }
+  claim every move in @moves { move.has_takes_among(@checks) }
   claim every move in @moves { move.cast.all(performer => @departures.has(performer)) }
 
   claim every move in @moves {
@@ -44,8 +44,8 @@ pub type Stage {
 
   // Nothing removes a move or a take, so no take number is ever free again.
   claim every method { keeps_moves(old @moves, @moves) }
-  claim every method except [amend_take] { amends_no_take(old @moves, @moves) }
-  claim every method except [amend_take] { keeps_places(old @moves, @moves) }
+  claim every method except [amend_take] { moves_keep_ratings_and_casts(old @moves, @moves) }
+  claim every method except [amend_take] { moves_keep_positions(old @moves, @moves) }
 
   // A take's calibration and doubt depend on its place among the checks.
   claim every method { keeps_checks(old @checks, @checks) }
@@ -81,13 +81,13 @@ pub spec fn keeps_moves(before: [Move], after: [Move]) -> Bool {
   }
 }
 
-pub spec fn amends_no_take(before: [Move], after: [Move]) -> Bool {
+pub spec fn moves_keep_ratings_and_casts(before: [Move], after: [Move]) -> Bool {
   before.size <= after.size and every index in 0..before.size {
     keeps_ratings_and_casts(before[index].takes, after[index].takes)
   }
 }
 
-pub spec fn keeps_places(before: [Move], after: [Move]) -> Bool {
+pub spec fn moves_keep_positions(before: [Move], after: [Move]) -> Bool {
   before.size <= after.size
     and every index in 0..before.size { keeps_positions(before[index].takes, after[index].takes) }
 }
@@ -293,7 +293,7 @@ pub fn Stage.amend_take(
     == (1 <= number <= @moves[index].takes.size
       and @has_performers(performers)
       and @has_place(after))
-  claim if after is none { keeps_places(old @moves, @moves) }
+  claim if after is none { moves_keep_positions(old @moves, @moves) }
 
   move = @moves[index]
   if not (1 <= number <= move.takes.size) { fail Refusal.unknown_take(move.name, number) }
