@@ -4,7 +4,9 @@ import unicode
 import ./checks { Check, Equipment, calibration, is_faulty_now }
 import ./moves { Move, Take }
 import ./names { Cast }
+import ./reminders
 import ./schedule { minutes_of }
+import ./shields
 import ./shots { Group }
 import ./stage { Stage }
 import ./stage_time
@@ -180,7 +182,7 @@ pub fn schedule_warning(stage: Stage, performer: Text?, now: Moment) -> Text {
 // An empty list shouldn't send anyone home while a failed check could still call them back.
 fn check_reminder(stage: Stage, performer: Text?, now: Moment) -> Text {
   var counts = Map<Equipment, Int>()
-  for equipment in shots.awaiting_checks(stage, performer, now) { counts.increment(equipment) }
+  for equipment in reminders.awaiting_checks(stage, performer, now) { counts.increment(equipment) }
   rows: List<List<Text>> = counts.map((equipment, count) => [
     "  {equipment_text(equipment)}",
     count.with_noun("move", "moves"),
@@ -269,7 +271,7 @@ pub fn no_take_warning(stage: Stage, index: Size) -> Text {
 
 // A fault that follows a good check with no take between may have been typed to correct that check.
 pub fn shield_warning(stage: Stage, index: Size) -> Text {
-  shield = shots.shielding_check(stage, index) else return ""
+  shield = shields.shielding_check(stage, index) else return ""
   "This doesn't reach takes before check {shield + 1}. If that check was wrong, use amend-check.\n"
 }
 
