@@ -144,8 +144,7 @@ pub fn apply(edit stage: Stage, command: Command, now: Moment) -> Text {
       performer = stage.set_departure(name, leaves)
       prove is_effect(command, old stage, stage, now)
       news = if stage.departures.size > known { "New performer: " } else { "" }
-      "{news}{performer} leaves {stage_time.show(leaves)}.\n"
-        + report.schedule_warning(stage, none, now)
+      report.changed_time(stage, "{news}{performer} leaves {stage_time.show(leaves)}.\n", now)
     }
     :move(name, performers) => {
       known = stage.moves.size
@@ -199,7 +198,7 @@ pub fn apply(edit stage: Stage, command: Command, now: Moment) -> Text {
         report.stage_hours(stage, day.date)
       }
 
-      answer + report.schedule_warning(stage, none, now)
+      report.changed_time(stage, answer, now)
     }
     :minutes(typed, move) => {
       minutes = read_minutes(typed) else fail Refusal.minutes_out_of_range(typed)
@@ -207,14 +206,13 @@ pub fn apply(edit stage: Stage, command: Command, now: Moment) -> Text {
       stage.set_minutes(index, minutes)
       prove is_effect(command, old stage, stage, now)
       what = if index is some(at) { stage.moves[at].name } else { "The usual move" }
-      "{what} takes {minutes} min.\n" + report.schedule_warning(stage, none, now)
+      report.changed_time(stage, "{what} takes {minutes} min.\n", now)
     }
     :arrives(name, date, time_of_day) => {
       arrives = stage_time.to_moment(date, time_of_day) else fail Refusal.no_such_time
       performer = stage.set_arrival(name, arrives)
       prove is_effect(command, old stage, stage, now)
-      "{performer} arrives {stage_time.show(arrives)}.\n"
-        + report.schedule_warning(stage, none, now)
+      report.changed_time(stage, "{performer} arrives {stage_time.show(arrives)}.\n", now)
     }
     :list(performer) => report.shot_list(stage, performer.map(name => stage.performer(name)), now)
     :schedule(start) => {

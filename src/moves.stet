@@ -140,12 +140,14 @@ pub fn Move.pick(self, checks: [Check]) -> Size? {
 }
 
 // Returns the chosen take if it's being passed over.
-pub fn Move.lost_choice(self, checks: [Check]) -> Take? {
+pub fn Move.passed_over_choice(self, checks: [Check]) -> Take? {
   require @has_takes_among(checks)
 
-  // A choice is either used or reported, and a take that could be used is never called lost.
+  // A choice is either used or reported, and a take that could be used is never reported.
   claim if @chosen is some(number) { @pick(checks) == number or result == @takes[number - 1] }
-  claim if result is some(lost) { @chosen == lost.number and not is_usable(lost, checks) }
+  claim if result is some(passed_over) {
+    @chosen == passed_over.number and not is_usable(passed_over, checks)
+  }
 
   number = try @chosen
   if @pick(checks) == number { none } else { @takes[number - 1] }

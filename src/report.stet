@@ -14,7 +14,7 @@ import ./stage_time
 pub fn cast_text(cast: Cast) -> Text { cast.join(" + ") }
 
 // Unless the move is dropped or uses its chosen take, the text names that take, and says why not.
-spec fn names_lost_choice(text: Str, stage: Stage, move: Move) -> Bool {
+spec fn names_passed_over_choice(text: Str, stage: Stage, move: Move) -> Bool {
   if not move.is_dropped and move.chosen is some(number) and move.pick(stage.checks) != number {
     if move.takes[number - 1].rating is :reject {
       text.contains("{move.name}'s chosen take {number} is rejected.\n")
@@ -25,32 +25,35 @@ spec fn names_lost_choice(text: Str, stage: Stage, move: Move) -> Bool {
 }
 
 // Says why a wanted move isn't using its chosen take, if it isn't.
-fn choice_warning(stage: Stage, move: Move) -> Text {
-  claim names_lost_choice(result, stage, move)
+fn passed_over_line(stage: Stage, move: Move) -> Text {
+  claim names_passed_over_choice(result, stage, move)
 
   if move.is_dropped { return "" }
-  lost = move.lost_choice(stage.checks) else return ""
-  state = if lost.rating.is_approved { "in doubt" } else { "rejected" }
-  "{move.name}'s chosen take {lost.number} is {state}.\n"
+  chosen = move.passed_over_choice(stage.checks) else return ""
+  state = if chosen.rating.is_approved { "in doubt" } else { "rejected" }
+  "{move.name}'s chosen take {chosen.number} is {state}.\n"
 }
 
-// A performer is told of the moves that are planned for them, or whose chosen take they're in.
-fn choice_warnings(stage: Stage, performer: Text?) -> Text {
-  claim if performer is none {
-    every move in stage.moves { names_lost_choice(result, stage, move) }
-  }
+fn passed_over_lines(stage: Stage, indexes: [Size]) -> Text {
+  claim every index in indexes { names_passed_over_choice(result, stage, stage.moves[index]) }
 
   var text = ""
-  for move in stage.moves {
-    chosen = move.takes[(move.chosen else continue) - 1]
-    if performer is some(name) and not move.cast.has(name) and not chosen.cast.has(name) {
-      continue
-    }
+  for index in indexes { text.add(passed_over_line(stage, stage.moves[index])) }
+  text
+}
 
-    text.add(choice_warning(stage, move))
+// Returns the indexes of the moves that have a choice. For a performer, those are the ones that are
+// planned for them, or whose chosen take they're in.
+fn moves_with_choices(stage: Stage, performer: Text?) -> List<Size> {
+  var indexes = List<Size>()
+  for index, move in stage.moves {
+    chosen = move.takes[(move.chosen else continue) - 1]
+    if performer is not some(name) or move.cast.has(name) or chosen.cast.has(name) {
+      indexes.push(index)
+    }
   }
 
-  text
+  indexes
 }
 
 fn pick_text(move: Move, number: Size) -> Text {
@@ -59,15 +62,15 @@ fn pick_text(move: Move, number: Size) -> Text {
 
 // Says where a move stands.
 pub fn standing(stage: Stage, index: Size) -> Text {
-  claim names_lost_choice(result, stage, stage.moves[index])
+  claim names_passed_over_choice(result, stage, stage.moves[index])
 
   move = stage.moves[index]
   if move.is_dropped {
     "{move.name} is dropped.\n"
   } else if move.pick(stage.checks) is some(number) {
-    "{move.name} is finished, with {pick_text(move, number)}.\n" + choice_warning(stage, move)
+    "{move.name} is finished, with {pick_text(move, number)}.\n" + passed_over_line(stage, move)
   } else {
-    "{move.name} is still to shoot.\n" + choice_warning(stage, move)
+    "{move.name} is still to shoot.\n" + passed_over_line(stage, move)
   }
 }
 
@@ -155,28 +158,31 @@ fn only_moves(take groups: List<Group>, kept: Set<Size>) -> List<Group> {
   groups
 }
 
-fn total_left(groups: [Group]) -> Text {
-  count = groups.sum(group => group.moves.size)
-  if count == 0 {
-    "Nothing is left to shoot"
-  } else {
-    "{count.with_noun("move", "moves")} left to shoot"
-  }
+// Every answer that counts the moves left ends with that count, then the WON'T FIT line for the
+// `misfits`, and then a line for each of the `concerned` moves whose choice is being passed over.
+fn ending(stage: Stage, left: [Group], scope: Str, misfits: [Size], concerned: [Size]) -> Text {
+  count = left.sum(group => group.moves.size)
+  total = if count == 0 { "Nothing is" } else { count.with_noun("move", "moves") }
+  "{total} left to shoot{scope}.\n"
+    + wont_fit_line(stage, misfits)
+    + passed_over_lines(stage, concerned)
 }
 
-fn misfit_warning(stage: Stage, misfits: [Size]) -> Text {
+fn wont_fit_line(stage: Stage, misfits: [Size]) -> Text {
   if misfits.is_empty() { return "" }
   minutes = misfits.sum(index => Int(minutes_of(stage, index)))
   "{misfits.size.with_noun("move", "moves")} WON'T FIT in the schedule ({minutes} min).\n"
 }
 
-// Follows a count of the moves left, or a change to a time. One performer's moves still take their
-// turn with everyone's.
-pub fn schedule_warning(stage: Stage, performer: Text?, now: Moment) -> Text {
-  if stage.hours.is_empty() { return "" }
-  var misfits = schedule.plan(stage, now).misfits
-  if performer is some(name) { misfits.retain(index => stage.moves[index].cast.has(name)) }
-  misfit_warning(stage, misfits)
+// Returns the indexes of the moves that won't fit. With no stage hours, there's no schedule to
+// miss.
+fn find_misfits(stage: Stage, now: Moment) -> List<Size> {
+  if stage.hours.is_empty() { [] } else { schedule.plan(stage, now).misfits }
+}
+
+// A change to a time can leave a move without room, so its answer warns as `list` now would.
+pub fn changed_time(stage: Stage, confirmation: Text, now: Moment) -> Text {
+  confirmation + wont_fit_line(stage, find_misfits(stage, now))
 }
 
 // An empty list shouldn't send anyone home while a failed check could still call them back.
@@ -194,18 +200,18 @@ fn check_reminder(stage: Stage, performer: Text?, now: Moment) -> Text {
 // Lists the remaining shots, or only those that need one performer.
 pub fn shot_list(stage: Stage, performer: Text?, now: Moment) -> Text {
   claim if performer is none {
-    every move in stage.moves { names_lost_choice(result, stage, move) }
+    every move in stage.moves { names_passed_over_choice(result, stage, move) }
   }
 
-  var groups = shots.remaining(stage), scope = ""
+  var groups = shots.remaining(stage), misfits = find_misfits(stage, now), scope = ""
   if performer is some(name) {
     groups.retain(group => group.cast.has(name))
+    misfits.retain(index => stage.moves[index].cast.has(name))
     scope = " with {name}"
   }
 
-  "{groups_text(stage, groups, now)}{total_left(groups)}{scope}.\n"
-    + schedule_warning(stage, performer, now)
-    + choice_warnings(stage, performer)
+  groups_text(stage, groups, now)
+    + ending(stage, groups, scope, misfits, moves_with_choices(stage, performer))
     + check_reminder(stage, performer, now)
 }
 
@@ -224,9 +230,8 @@ pub fn timetable(stage: Stage, now: Moment) -> Text {
     text.add(groups_text(stage, only_moves(groups, Set.of(planned.misfits)), now))
   }
 
-  "{text}{total_left(groups)}.\n"
-    + misfit_warning(stage, planned.misfits)
-    + choice_warnings(stage, none)
+  text
+    + ending(stage, groups, "", planned.misfits, moves_with_choices(stage, none))
     + check_reminder(stage, none, now)
 }
 
@@ -291,7 +296,7 @@ fn pick_change(move: Move, was: Size?, picked: Size?, has_new_doubt: Bool) -> Te
 // Says what a change to the checks has done: which takes it put in doubt or cleared, which takes
 // their moves now use, and which have to be shot again. Both stages have the same moves and takes.
 pub fn consequences(before: Stage, after: Stage, now: Moment) -> Text {
-  var rows = List<List<Text>>(), reopened = Set<Size>(), lost_choices = ""
+  var rows = List<List<Text>>(), changed = List<Size>(), reopened = Set<Size>()
   for index, move in after.moves {
     if move.is_dropped { continue }
     doubted = newly_doubted(move, before.checks, after.checks)
@@ -308,16 +313,15 @@ pub fn consequences(before: Stage, after: Stage, now: Moment) -> Text {
       pick_change(move, was, picked, not doubted.is_empty()),
     ])
     if was is not none and picked is none { _ = reopened.add(index) }
-    lost_choices.add(choice_warning(after, move))
+    changed.push(index)
   }
 
   if rows.is_empty() { return "" }
 
   groups = shots.remaining(after)
-  total = total_left(groups) + if groups.is_empty() { "" } else { " in all" }
-  "{table_text(rows)}\n{groups_text(after, only_moves(groups, reopened), now)}{total}.\n"
-    + schedule_warning(after, none, now)
-    + lost_choices
+  scope = if groups.is_empty() { "" } else { " in all" }
+  last_lines = ending(after, groups, scope, find_misfits(after, now), changed)
+  "{table_text(rows)}\n{groups_text(after, only_moves(groups, reopened), now)}{last_lines}"
 }
 
 // Names the good checks that a take was shot under, as in "cameras #3, Ana #5".
@@ -333,7 +337,7 @@ fn calibrations_text(stage: Stage, recorded: Take) -> Text {
 }
 
 pub fn move_history(stage: Stage, index: Size) -> Text {
-  claim names_lost_choice(result, stage, stage.moves[index])
+  claim names_passed_over_choice(result, stage, stage.moves[index])
 
   move = stage.moves[index]
   rows: List<List<Text>> = move.takes.map(recorded => [
@@ -348,7 +352,7 @@ pub fn move_history(stage: Stage, index: Size) -> Text {
 }
 
 pub fn picks(stage: Stage) -> Text {
-  claim every move in stage.moves { names_lost_choice(result, stage, move) }
+  claim every move in stage.moves { names_passed_over_choice(result, stage, move) }
 
   var rows = List<List<Text>>()
   for move in stage.moves {
@@ -364,7 +368,7 @@ pub fn picks(stage: Stage) -> Text {
   }
 
   "{table_text(rows)}{rows.size.with_noun("move", "moves")} finished.\n"
-    + choice_warnings(stage, none)
+    + passed_over_lines(stage, moves_with_choices(stage, none))
 }
 
 pub fn check_history(stage: Stage) -> Text {

@@ -157,7 +157,7 @@ test "a check says that it has cost the director's choice, and a correction that
   })
 }
 
-test "a stand-in's list names a lost choice that they're in, after any move that won't fit"
+test "a stand-in's list names a passed-over choice that they're in, after any move that won't fit"
     with scenarios {
   with_chosen_walk(() => {
     run_all(["hours 2099-01-13 11:00 12:00", "minutes 90", "cameras fail"])
