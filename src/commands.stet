@@ -143,15 +143,13 @@ pub fn apply(edit stage: Stage, command: Command, now: Moment) -> Text {
       known = stage.departures.size
       performer = stage.set_departure(name, leaves)
       prove is_effect(command, old stage, stage, now)
-      news = if stage.departures.size > known { "New performer: " } else { "" }
-      report.changed_time(stage, "{news}{performer} leaves {stage_time.show(leaves)}.\n", now)
+      report.new_departure(stage, performer, is_new: stage.departures.size > known, now: now)
     }
     :move(name, performers) => {
       known = stage.moves.size
       index = stage.plan_move(name, performers)
       prove is_effect(command, old stage, stage, now)
-      news = if stage.moves.size > known { "New move: " } else { "" }
-      news + report.planned_move(stage, index)
+      report.planned_move(stage, index, is_new: stage.moves.size > known)
     }
     :drop(move) => {
       index = stage.move_index(move)
@@ -192,27 +190,24 @@ pub fn apply(edit stage: Stage, command: Command, now: Moment) -> Text {
     :hours(day) => {
       stage.set_hours(day.date, hours_of(day.date, day.times))
       prove is_effect(command, old stage, stage, now)
-      answer = if day.clear {
-        "Cleared the stage hours on {stage_time.show_date(day.date)}.\n"
+      if day.clear {
+        report.cleared_hours(stage, day.date, now)
       } else {
-        report.stage_hours(stage, day.date)
+        report.new_hours(stage, day.date, now)
       }
-
-      report.changed_time(stage, answer, now)
     }
     :minutes(typed, move) => {
       minutes = read_minutes(typed) else fail Refusal.minutes_out_of_range(typed)
       index = move.map(name => stage.move_index(name))
       stage.set_minutes(index, minutes)
       prove is_effect(command, old stage, stage, now)
-      what = if index is some(at) { stage.moves[at].name } else { "The usual move" }
-      report.changed_time(stage, "{what} takes {minutes} min.\n", now)
+      report.new_minutes(stage, index, now)
     }
     :arrives(name, date, time_of_day) => {
       arrives = stage_time.to_moment(date, time_of_day) else fail Refusal.no_such_time
       performer = stage.set_arrival(name, arrives)
       prove is_effect(command, old stage, stage, now)
-      report.changed_time(stage, "{performer} arrives {stage_time.show(arrives)}.\n", now)
+      report.new_arrival(stage, performer, arrives, now)
     }
     :list(performer) => report.shot_list(stage, performer.map(name => stage.performer(name)), now)
     :schedule(start) => {
@@ -245,25 +240,4 @@ fn log_check(edit stage: Stage, equipment: Equipment, finding: Finding, now: Mom
     + report.consequences(before, stage, now)
     + report.no_take_warning(stage, index)
     + report.shield_warning(stage, index)
-}
-
-pub fn explain(refusal: Refusal) -> Text {
-  match refusal {
-    :unknown_performer(name) => "no performer is called {name}. Add one with `retake performer`"
-    :unknown_move(name) => "no move is called {name}. Add one with `retake move`"
-    :dropped_move(name) => "{name} was dropped. Bring it back with `retake move`"
-    :unknown_take(move, number) => "{move} has no take {number}"
-    :rejected_take(move, number) => "{move} take {number} can't be used, since it's rated reject"
-    :doubted_take(move, number, check_number) =>
-      "{move} take {number} can't be used, since it's in doubt, by check {check_number}"
-    :unknown_check(number) => "there's no check {number}"
-    :refit_of_cameras => "only markers can be refitted"
-    :performer_for_cameras => "a camera check can't be given to a performer"
-    :no_cast => "name at least one performer"
-    :no_such_time => "New Zealand's clocks never show that time"
-    :unpaired_times => "give each stretch a start and an end"
-    :times_out_of_order => "each time has to be later than the last"
-    :minutes_out_of_range(typed) => "a move takes from 1 to 600 whole minutes, not {typed}"
-    :no_stage_hours => "no day has stage hours. Set them with `retake hours`"
-  }
 }

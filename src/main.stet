@@ -6,6 +6,7 @@ import io
 import json
 import system
 import ./commands { Command }
+import ./report
 import ./stage { Refusal, RepeatedName, Stage }
 
 // Numbers a motion capture stage's takes, and lists the moves that are left to shoot.
@@ -54,7 +55,7 @@ fn run(log: Path, log_name: Str, command: Command) -> Text {
   var answer = ""
   io.update(log, saved => {
     var stage = load(saved, command)
-    news = if saved is none { "Started a new log in {log_name}.\n" } else { "" }
+    news = if saved is none { report.new_log(log_name) } else { "" }
     answer = news + commands.apply(edit stage, command, now)
     "{json.pretty(json.encode(stage))}\n".into_bytes()
   })
@@ -83,7 +84,7 @@ fn main() -> u8 {
   log_name = options.file?.text() else "retake.json"
   answer = run(log, log_name, options.command) catch e {
     return match e {
-      Refusal(refusal) => report_error(1, commands.explain(refusal))
+      Refusal(refusal) => report_error(1, report.explain(refusal))
       NoLog(_) => report_error(
         3,
         "there's no log here. Name it with --file, or start one with `retake performer`",

@@ -8,7 +8,7 @@ import ./reminders
 import ./schedule { minutes_of }
 import ./shields
 import ./shots { Group }
-import ./stage { Stage }
+import ./stage { Refusal, Stage }
 import ./stage_time
 
 pub fn cast_text(cast: Cast) -> Text { cast.join(" + ") }
@@ -75,9 +75,10 @@ pub fn standing(stage: Stage, index: Size) -> Text {
 }
 
 // A finished move stays finished whoever it's planned for, and so won't be on their list.
-pub fn planned_move(stage: Stage, index: Size) -> Text {
+pub fn planned_move(stage: Stage, index: Size, is_new: Bool) -> Text {
   move = stage.moves[index]
-  planned = "{move.name} is planned for {cast_text(move.cast)}.\n"
+  news = if is_new { "New move: " } else { "" }
+  planned = "{news}{move.name} is planned for {cast_text(move.cast)}.\n"
   if move.pick(stage.checks) is none { planned } else { planned + standing(stage, index) }
 }
 
@@ -181,8 +182,38 @@ fn find_misfits(stage: Stage, now: Moment) -> List<Size> {
 }
 
 // A change to a time can leave a move without room, so its answer warns as `list` now would.
-pub fn changed_time(stage: Stage, confirmation: Text, now: Moment) -> Text {
+fn changed_time(stage: Stage, confirmation: Text, now: Moment) -> Text {
   confirmation + wont_fit_line(stage, find_misfits(stage, now))
+}
+
+pub fn new_log(log_name: Str) -> Text { "Started a new log in {log_name}.\n" }
+
+pub fn new_departure(stage: Stage, performer: Str, is_new: Bool, now: Moment) -> Text {
+  news = if is_new { "New performer: " } else { "" }
+  leaves = stage_time.show(stage.departure(performer))
+  changed_time(stage, "{news}{performer} leaves {leaves}.\n", now)
+}
+
+pub fn new_hours(stage: Stage, date: time.Date, now: Moment) -> Text {
+  changed_time(stage, stage_hours(stage, date), now)
+}
+
+pub fn cleared_hours(stage: Stage, date: time.Date, now: Moment) -> Text {
+  changed_time(stage, "Cleared the stage hours on {stage_time.show_date(date)}.\n", now)
+}
+
+// With no `index`, it was the usual move's minutes that were set.
+pub fn new_minutes(stage: Stage, index: Size?, now: Moment) -> Text {
+  confirmation = match index {
+    some(at) => "{stage.moves[at].name} takes {minutes_of(stage, at)} min.\n"
+    none => "The usual move takes {stage.usual_minutes} min.\n"
+  }
+
+  changed_time(stage, confirmation, now)
+}
+
+pub fn new_arrival(stage: Stage, performer: Str, arrives: Moment, now: Moment) -> Text {
+  changed_time(stage, "{performer} arrives {stage_time.show(arrives)}.\n", now)
 }
 
 // An empty list shouldn't send anyone home while a failed check could still call them back.
@@ -378,4 +409,25 @@ pub fn check_history(stage: Stage) -> Text {
   }
 
   if rows.is_empty() { "No checks have been logged.\n" } else { table_text(rows) }
+}
+
+pub fn explain(refusal: Refusal) -> Text {
+  match refusal {
+    :unknown_performer(name) => "no performer is called {name}. Add one with `retake performer`"
+    :unknown_move(name) => "no move is called {name}. Add one with `retake move`"
+    :dropped_move(name) => "{name} was dropped. Bring it back with `retake move`"
+    :unknown_take(move, number) => "{move} has no take {number}"
+    :rejected_take(move, number) => "{move} take {number} can't be used, since it's rated reject"
+    :doubted_take(move, number, check_number) =>
+      "{move} take {number} can't be used, since it's in doubt, by check {check_number}"
+    :unknown_check(number) => "there's no check {number}"
+    :refit_of_cameras => "only markers can be refitted"
+    :performer_for_cameras => "a camera check can't be given to a performer"
+    :no_cast => "name at least one performer"
+    :no_such_time => "New Zealand's clocks never show that time"
+    :unpaired_times => "give each stretch a start and an end"
+    :times_out_of_order => "each time has to be later than the last"
+    :minutes_out_of_range(typed) => "a move takes from 1 to 600 whole minutes, not {typed}"
+    :no_stage_hours => "no day has stage hours. Set them with `retake hours`"
+  }
 }
