@@ -60,6 +60,12 @@ pub data StageDay {
 
 pub StageDay is cli.Cli { date as "DATE", times as "TIMES" }
 
+type HoursRequest = ask | set | clear
+
+fn StageDay.request(self) -> HoursRequest {
+  if @clear { :clear } else if @times.is_empty() { :ask } else { :set }
+}
+
 pub data Start { date: time.Date?, time: time.TimeOfDay? }
   where (date is none) == (time is none), "give both a date and a time, or neither"
 
@@ -92,7 +98,7 @@ pub fn Command.changes_stage(self) -> Bool {
     :performer(_, _, _) | :move(_, _) | :drop(_) => true
     :log_take(_, _, _, _) | :amend(_, _, _, _, _) | :use(_, _) => true
     :cameras(_) | :markers(_, _) | :refit(_, _) | :amend_check(_, _, _) => true
-    :hours(day) => day.clear or not day.times.is_empty()
+    :hours(day) => day.request() is not :ask
     :minutes(_, _) | :arrives(_, _, _) => true
     :list(_) | :schedule(_) | :show(_) | :picks | :checks => false
   }
@@ -186,14 +192,17 @@ pub fn apply(edit stage: Stage, command: Command, now: Moment) -> Text {
       prove is_effect(command, old stage, stage, now)
       report.standing(stage, index)
     }
-    :hours(day) if not command.changes_stage() => report.stage_hours(stage, day.date)
-    :hours(day) => {
-      stage.set_hours(day.date, hours_of(day.date, day.times))
-      prove is_effect(command, old stage, stage, now)
-      if day.clear {
-        report.cleared_hours(stage, day.date, now)
-      } else {
+    :hours(day) => match day.request() {
+      :ask => report.stage_hours(stage, day.date)
+      :set => {
+        stage.set_hours(day.date, hours_of(day.date, day.times))
+        prove is_effect(command, old stage, stage, now)
         report.new_hours(stage, day.date, now)
+      }
+      :clear => {
+        stage.clear_hours(day.date)
+        prove is_effect(command, old stage, stage, now)
+        report.cleared_hours(stage, day.date, now)
       }
     }
     :minutes(typed, move) => {

@@ -34,18 +34,12 @@ pub spec fn is_paired_from(stretches: [Stretch], date: time.Date, times: [time.T
   }
 }
 
-// Pairs up the times of one day. Returns none if there are no times.
-pub fn hours_of(date: time.Date, times: [time.TimeOfDay]) -> Hours? {
+// Pairs up the times of one day.
+pub fn hours_of(date: time.Date, times: [time.TimeOfDay]) -> Hours {
+  proved require not times.is_empty()
   claim succeeds == are_stage_hours(date, times)
-  claim if succeeds {
-    if result is some(stretches) {
-      is_paired_from(stretches, date, times)
-    } else {
-      times.is_empty()
-    }
-  }
+  claim if succeeds { is_paired_from(result, date, times) }
 
-  if times.is_empty() { return none }
   if times.size % 2 != 0 { fail Refusal.unpaired_times }
 
   var stretches = List<Stretch>()

@@ -53,7 +53,7 @@ pub type Stage {
   claim every method except [amend_check] { keeps_equipment(old @checks, @checks) }
 
   // A setting stays until it's replaced, through a new departure, a new cast or a drop.
-  claim every method except [set_hours] { identical(@hours, old @hours) }
+  claim every method except [set_hours, clear_hours] { identical(@hours, old @hours) }
   claim every method except [set_arrival] { identical(@arrivals, old @arrivals) }
   claim every method except [set_minutes] {
     @usual_minutes == old @usual_minutes and keeps_minutes(old @moves, @moves)
@@ -367,10 +367,10 @@ pub fn Stage.amend_check(edit self, number: Int, finding: Finding, performer: Te
   @checks[number - 1].finding = finding
 }
 
-// Replaces a day's stage hours, or clears them.
-pub fn Stage.set_hours(edit self, date: time.Date, hours: Hours?) {
-  if hours is some(stretches) { @hours[date] = stretches } else { _ = @hours.swap_remove(date) }
-}
+// Replaces any hours that the day had.
+pub fn Stage.set_hours(edit self, date: time.Date, hours: Hours) { @hours[date] = hours }
+
+pub fn Stage.clear_hours(edit self, date: time.Date) { _ = @hours.swap_remove(date) }
 
 // Sets how long the move at `index` takes, or with none, every move that has no time of its own.
 pub fn Stage.set_minutes(edit self, index: Size?, minutes: Minutes) {
