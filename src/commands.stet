@@ -4,8 +4,9 @@ import time
 import ./checks { Check, Equipment, Finding, keeps_checks, keeps_equipment, keeps_findings }
 import ./effects { is_allowed, is_effect }
 import ./hours { hours_of }
-import ./moves { Minutes, Rating }
+import ./moves { Rating }
 import ./names { Name }
+import ./numerals { Numeral }
 import ./report
 import ./stage {
   Refusal, Stage, moves_keep_ratings_and_casts, keeps_choices, keeps_minutes, keeps_moves,
@@ -34,7 +35,7 @@ pub type Command =
   // set a day's stretches of stage time, as FROM TO FROM TO ..., or print them with no times
   | hours(StageDay)
   // set how long a move takes to shoot, or with no move, how long the usual one takes
-  | minutes(n: Number, move: Text?)
+  | minutes(n: Numeral, move: Text?)
   // set when a performer arrives, if they aren't here from the start
   | arrives(name: Text, date: time.Date, time: time.TimeOfDay)
   | list(performer: Text?)  // print the shots that remain, for everyone or for one performer
@@ -47,7 +48,7 @@ pub type Command =
 pub Command is cli.Cli { log_take as "take" }
 
 pub data Place {
-  after: Number?,  // the take was shot after check N and before the next (0 is before the first)
+  after: Numeral?,  // the take was shot after check N and before the next (0 is before the first)
 }
 
 pub Place is cli.Cli { after as "--after N" }
@@ -70,9 +71,6 @@ pub data Start { date: time.Date?, time: time.TimeOfDay? }
   where (date is none) == (time is none), "give both a date and a time, or neither"
 
 pub Start is cli.Cli { date as "DATE", time as "TIME" }
-
-// It's kept as it was typed, so that one that no Int can hold is refused by name like any other.
-type Number = Text where it.to_float() is not none, "has to be a number"
 
 pub table Outcome | finding: Finding {
   pass            | :passed
@@ -206,9 +204,7 @@ pub fn apply(edit stage: Stage, command: Command, now: Moment) -> Text {
       }
     }
     :minutes(typed, move) => {
-      minutes = read_minutes(typed) else fail Refusal.minutes_out_of_range(typed)
-      index = move.map(name => stage.move_index(name))
-      stage.set_minutes(index, minutes)
+      index = stage.set_minutes(typed, move)
       prove is_effect(command, old stage, stage, now)
       report.new_minutes(stage, index, now)
     }
@@ -233,8 +229,6 @@ fn Start.moment(self, now: Moment) -> Moment {
   (some(date), some(time_of_day)) = (@date, @time) else return now
   stage_time.to_moment(date, time_of_day) else fail Refusal.no_such_time
 }
-
-fn read_minutes(typed: Str) -> Minutes? { Minutes.of(try typed.to_int()) }
 
 fn log_check(edit stage: Stage, equipment: Equipment, finding: Finding, now: Moment) -> Text {
   proved require stage.can_log(equipment, finding)

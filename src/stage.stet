@@ -12,6 +12,7 @@ import ./moves {
 import ./names {
   Cast, Name, are_distinct, cast_of, find_repeat, is_name, is_named_by, is_same_name,
 }
+import ./numerals { Numeral, read_minutes, read_position }
 
 pub type Stage {
   pub readonly departures: Map<Text, Moment> = Map(),
@@ -190,13 +191,6 @@ fn Stage.cast(self, typed: [Text]) -> Cast {
   cast_of(typed.map(name => @performer(name))) else fail Refusal.no_cast
 }
 
-// Returns the position of a take that was shot after the check with this number, and before the
-// next.
-fn Stage.position_after(self, typed: Str) -> Size {
-  if typed.to_int() is some(number) and 0 <= number <= @checks.size { return number }
-  fail Refusal.unknown_check(typed)
-}
-
 fn Stage.find_move(self, typed: Str) -> Size? {
   key = unicode.name_key(typed)
   @moves.find_where(move => unicode.name_key(move.name) == key)
@@ -252,7 +246,7 @@ pub fn Stage.log_take(
   index: Size,
   rating: Rating,
   performers: [Text],
-  after: Text?,
+  after: Numeral?,
   now: Moment,
 ) -> Size {
   require index < @moves.size
@@ -275,7 +269,7 @@ pub fn Stage.log_take(
 
   if @moves[index].is_dropped { fail Refusal.dropped_move(@moves[index].name) }
   cast = if performers.is_empty() { @moves[index].cast } else { @cast(performers) }
-  position = if after is some(typed) { @position_after(typed) } else { @checks.size }
+  position = if after is some(typed) { read_position(typed, @checks.size) } else { @checks.size }
   @moves[index].add_take(rating, cast, position, now)
 }
 
@@ -286,7 +280,7 @@ pub fn Stage.amend_take(
   number: Int,
   rating: Rating,
   performers: [Text],
-  after: Text?,
+  after: Numeral?,
 ) {
   require index < @moves.size
   claim succeeds
@@ -299,7 +293,12 @@ pub fn Stage.amend_take(
   if not (1 <= number <= move.takes.size) { fail Refusal.unknown_take(move.name, number) }
   recorded = move.takes[number - 1]
   cast = if performers.is_empty() { recorded.cast } else { @cast(performers) }
-  position = if after is some(typed) { @position_after(typed) } else { recorded.position }
+  position = if after is some(typed) {
+    read_position(typed, @checks.size)
+  } else {
+    recorded.position
+  }
+
   @moves[index].amend_take(number, rating, cast, position)
 }
 
@@ -372,16 +371,19 @@ pub fn Stage.set_hours(edit self, date: time.Date, hours: Hours) { @hours[date] 
 
 pub fn Stage.clear_hours(edit self, date: time.Date) { _ = @hours.swap_remove(date) }
 
-// Sets how long the move at `index` takes, or with none, every move that has no time of its own.
-pub fn Stage.set_minutes(edit self, index: Size?, minutes: Minutes) {
-  require index is not some(at) or at < @moves.size
-  claim if index is none {
+// Sets how long a move takes, and returns its index. With no move, it sets that for every move that
+// has no time of its own.
+pub fn Stage.set_minutes(edit self, typed: Numeral, move: Text?) -> Size? {
+  claim if move is none {
     identical(@moves, old @moves)
   } else {
     @usual_minutes == old @usual_minutes
   }
 
+  minutes = read_minutes(typed)
+  index = move.map(name => @move_index(name))
   if index is some(at) { @moves[at].minutes = minutes } else { @usual_minutes = minutes }
+  index
 }
 
 // Sets when a performer arrives. Returns the name as it was first written.
