@@ -1,4 +1,4 @@
-// The commands: what each does to the stage, and what it answers.
+// The commands, and what each does to the stage. Their answers are worded in report.stet.
 import cli
 import time
 import ./checks { Check, Equipment, Finding, keeps_checks, keeps_equipment, keeps_findings }
@@ -141,6 +141,8 @@ pub fn apply(edit stage: Stage, command: Command, now: Moment) -> Text {
   claim stage.has_distinct_names()
   claim if fails or not command.changes_stage() { identical(stage, old stage) }
 
+  // The prover gives up if it has to show `is_effect` of every command at once. So each arm that
+  // changes the stage proves it of its own command, unless the claims of `log_check` cover that.
   match command {
     :performer(name, date, time_of_day) => {
       leaves = stage_time.to_moment(date, time_of_day) else fail Refusal.no_such_time

@@ -45,6 +45,10 @@ fn passed_over_lines(stage: Stage, indexes: [Size]) -> Text {
 // Returns the indexes of the moves that have a choice. For a performer, those are the ones that are
 // planned for them, or whose chosen take they're in.
 fn moves_with_choices(stage: Stage, performer: Text?) -> List<Size> {
+  claim every index, move in stage.moves {
+    if performer is none and move.chosen is not none { result.has(index) }
+  }
+
   var indexes = List<Size>()
   for index, move in stage.moves {
     chosen = move.takes[(move.chosen else continue) - 1]
@@ -162,6 +166,8 @@ fn only_moves(take groups: List<Group>, kept: Set<Size>) -> List<Group> {
 // Every answer that counts the moves left ends with that count, then the WON'T FIT line for the
 // `misfits`, and then a line for each of the `concerned` moves whose choice is being passed over.
 fn ending(stage: Stage, left: [Group], scope: Str, misfits: [Size], concerned: [Size]) -> Text {
+  claim every index in concerned { names_passed_over_choice(result, stage, stage.moves[index]) }
+
   count = left.sum(group => group.moves.size)
   total = if count == 0 { "Nothing is" } else { count.with_noun("move", "moves") }
   "{total} left to shoot{scope}.\n"
