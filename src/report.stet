@@ -1,4 +1,4 @@
-// The text that the commands print.
+// The text that the commands print. What they share comes first, and then each command's own.
 import time
 import unicode
 import ./checks { Check, Equipment, calibration, is_faulty_now }
@@ -11,7 +11,66 @@ import ./shots { Group }
 import ./stage { Refusal, Stage }
 import ./stage_time
 
-pub fn cast_text(cast: Cast) -> Text { cast.join(" + ") }
+// --- Words that several answers share ---
+
+fn table_text(rows: [List<Text>]) -> Text { unicode.format_table(rows, []) }
+
+fn cast_text(cast: Cast) -> Text { cast.join(" + ") }
+
+fn take_numbers(takes: [Take]) -> Text {
+  numbers = takes.map(recorded => "{recorded.number}").join(", ")
+  if takes.size == 1 { "take {numbers}" } else { "takes {numbers}" }
+}
+
+fn pick_text(move: Move, number: Size) -> Text {
+  if move.chosen == number { "take {number} (chosen)" } else { "take {number}" }
+}
+
+fn equipment_text(equipment: Equipment) -> Text {
+  match equipment {
+    :cameras => "the cameras"
+    :markers(performer) => "{performer}'s markers"
+  }
+}
+
+fn finding_text(check: Check) -> Text {
+  what = equipment_text(check.equipment)
+  match check.finding {
+    :passed => "{what} passed"
+    :failed => "{what} FAILED"
+    :routine_refit => "{what} were refitted"
+    :slipped_refit => "{what} had SLIPPED, and were refitted"
+    :void => "void (it was for {what})"
+  }
+}
+
+// Names the good checks that a take was shot under, as in "cameras #3, Ana #5".
+fn calibrations_text(stage: Stage, recorded: Take) -> Text {
+  var parts: List<(Text, Equipment)> = [("cameras", :cameras)]
+  for performer in recorded.cast { parts.push((performer, :markers(performer))) }
+  parts
+    .map(((label, equipment)) => match calibration(stage.checks, equipment, recorded.position) {
+      some(index) => "{label} #{index + 1}"
+      none => "{label} unchecked"
+    })
+    .join(", ")
+}
+
+// --- Where a move stands, and any choice that's being passed over ---
+
+// Says where a move stands.
+pub fn standing(stage: Stage, index: Size) -> Text {
+  claim names_passed_over_choice(result, stage, stage.moves[index])
+
+  move = stage.moves[index]
+  if move.is_dropped {
+    "{move.name} is dropped.\n"
+  } else if move.pick(stage.checks) is some(number) {
+    "{move.name} is finished, with {pick_text(move, number)}.\n" + passed_over_line(stage, move)
+  } else {
+    "{move.name} is still to shoot.\n" + passed_over_line(stage, move)
+  }
+}
 
 // Unless the move is dropped or uses its chosen take, the text names that take, and says why not.
 spec fn names_passed_over_choice(text: Str, stage: Stage, move: Move) -> Bool {
@@ -60,56 +119,20 @@ fn moves_with_choices(stage: Stage, performer: Text?) -> List<Size> {
   indexes
 }
 
-fn pick_text(move: Move, number: Size) -> Text {
-  if move.chosen == number { "take {number} (chosen)" } else { "take {number}" }
+// --- The remaining shots, as `list`, `schedule` and a check print them ---
+
+fn groups_text(stage: Stage, groups: [Group], now: Moment) -> Text {
+  groups.map(group => "{group_text(stage, group, now)}\n").join("")
 }
 
-// Says where a move stands.
-pub fn standing(stage: Stage, index: Size) -> Text {
-  claim names_passed_over_choice(result, stage, stage.moves[index])
+fn group_text(stage: Stage, group: Group, now: Moment) -> Text {
+  rows: List<List<Text>> = group.moves.map(index => {
+    move = stage.moves[index]
+    ["  {move.name}", "next take {move.takes.size + 1}", why_unfinished(move)]
+  })
 
-  move = stage.moves[index]
-  if move.is_dropped {
-    "{move.name} is dropped.\n"
-  } else if move.pick(stage.checks) is some(number) {
-    "{move.name} is finished, with {pick_text(move, number)}.\n" + passed_over_line(stage, move)
-  } else {
-    "{move.name} is still to shoot.\n" + passed_over_line(stage, move)
-  }
+  heading(stage, group, now) + table_text(rows)
 }
-
-// A finished move stays finished whoever it's planned for, and so won't be on their list.
-pub fn planned_move(stage: Stage, index: Size, is_new: Bool) -> Text {
-  move = stage.moves[index]
-  news = if is_new { "New move: " } else { "" }
-  planned = "{news}{move.name} is planned for {cast_text(move.cast)}.\n"
-  if move.pick(stage.checks) is none { planned } else { planned + standing(stage, index) }
-}
-
-// Confirms what is logged of a take, and says where that leaves its move.
-pub fn logged_take(stage: Stage, index: Size, number: Size) -> Text {
-  move = stage.moves[index]
-  recorded = move.takes[number - 1]
-  var text = "{move.name} take {number}: {recorded.rating.name}, with {cast_text(recorded.cast)}"
-  if recorded.cast != move.cast { text.add(" (planned for {cast_text(move.cast)})") }
-  text.add(".\n")
-  if recorded.fault(stage.checks) is some(fault) {
-    text.add("It's in doubt, by check {fault + 1}: {finding_text(stage.checks[fault])}.\n")
-  }
-
-  text + standing(stage, index)
-}
-
-pub fn stage_hours(stage: Stage, date: time.Date) -> Text {
-  day = stage_time.show_date(date)
-  stretches = stage.hours.get(date) else return "No stage hours on {day}.\n"
-  spans = stretches.map(
-    stretch => "{stage_time.show_time(stretch.from)}-{stage_time.show_time(stretch.to)}"
-  )
-  "Stage hours on {day}: {spans.join(", ")}.\n"
-}
-
-fn table_text(rows: [List<Text>]) -> Text { unicode.format_table(rows, []) }
 
 // Names whoever sets a cast's deadline.
 fn heading(stage: Stage, group: Group, now: Moment) -> Text {
@@ -126,11 +149,6 @@ fn heading(stage: Stage, group: Group, now: Moment) -> Text {
   "{cast_text(group.cast)} ({who}{verb} {stage_time.show(group.deadline)})\n"
 }
 
-fn take_numbers(takes: [Take]) -> Text {
-  numbers = takes.map(recorded => "{recorded.number}").join(", ")
-  if takes.size == 1 { "take {numbers}" } else { "takes {numbers}" }
-}
-
 // An unfinished move's approved takes are all in doubt.
 fn why_unfinished(move: Move) -> Text {
   approved = move.takes.filter(recorded => recorded.rating.is_approved)
@@ -141,19 +159,6 @@ fn why_unfinished(move: Move) -> Text {
   } else {
     "RESHOOT: doubt on {take_numbers(approved)}"
   }
-}
-
-fn group_text(stage: Stage, group: Group, now: Moment) -> Text {
-  rows: List<List<Text>> = group.moves.map(index => {
-    move = stage.moves[index]
-    ["  {move.name}", "next take {move.takes.size + 1}", why_unfinished(move)]
-  })
-
-  heading(stage, group, now) + table_text(rows)
-}
-
-fn groups_text(stage: Stage, groups: [Group], now: Moment) -> Text {
-  groups.map(group => "{group_text(stage, group, now)}\n").join("")
 }
 
 // Leaves out every other move, and any cast that then has none.
@@ -187,10 +192,7 @@ fn find_misfits(stage: Stage, now: Moment) -> List<Size> {
   if stage.hours.is_empty() { [] } else { schedule.plan(stage, now).misfits }
 }
 
-// A change to a time can leave a move without room, so its answer warns as `list` now would.
-fn changed_time(stage: Stage, confirmation: Text, now: Moment) -> Text {
-  confirmation + wont_fit_line(stage, find_misfits(stage, now))
-}
+// --- `performer`, `hours`, `minutes` and `arrives` ---
 
 pub fn new_log(log_name: Str) -> Text { "Started a new log in {log_name}.\n" }
 
@@ -198,6 +200,15 @@ pub fn new_departure(stage: Stage, performer: Str, is_new: Bool, now: Moment) ->
   news = if is_new { "New performer: " } else { "" }
   leaves = stage_time.show(stage.departure(performer))
   changed_time(stage, "{news}{performer} leaves {leaves}.\n", now)
+}
+
+pub fn stage_hours(stage: Stage, date: time.Date) -> Text {
+  day = stage_time.show_date(date)
+  stretches = stage.hours.get(date) else return "No stage hours on {day}.\n"
+  spans = stretches.map(
+    stretch => "{stage_time.show_time(stretch.from)}-{stage_time.show_time(stretch.to)}"
+  )
+  "Stage hours on {day}: {spans.join(", ")}.\n"
 }
 
 pub fn new_hours(stage: Stage, date: time.Date, now: Moment) -> Text {
@@ -222,17 +233,109 @@ pub fn new_arrival(stage: Stage, performer: Str, arrives: Moment, now: Moment) -
   changed_time(stage, "{performer} arrives {stage_time.show(arrives)}.\n", now)
 }
 
-// An empty list shouldn't send anyone home while a failed check could still call them back.
-fn check_reminder(stage: Stage, performer: Text?, now: Moment) -> Text {
-  var counts = Map<Equipment, Int>()
-  for equipment in reminders.awaiting_checks(stage, performer, now) { counts.increment(equipment) }
-  rows: List<List<Text>> = counts.map((equipment, count) => [
-    "  {equipment_text(equipment)}",
-    count.with_noun("move", "moves"),
-  ])
-  if rows.is_empty() { return "" }
-  "\nCheck these before anyone leaves, since a fault could still reopen finished moves:\n{table_text(rows)}"
+// A change to a time can leave a move without room, so its answer warns as `list` now would.
+fn changed_time(stage: Stage, confirmation: Text, now: Moment) -> Text {
+  confirmation + wont_fit_line(stage, find_misfits(stage, now))
 }
+
+// --- `move`, `take` and `amend` ---
+
+// A finished move stays finished whoever it's planned for, and so won't be on their list.
+pub fn planned_move(stage: Stage, index: Size, is_new: Bool) -> Text {
+  move = stage.moves[index]
+  news = if is_new { "New move: " } else { "" }
+  planned = "{news}{move.name} is planned for {cast_text(move.cast)}.\n"
+  if move.pick(stage.checks) is none { planned } else { planned + standing(stage, index) }
+}
+
+// Confirms what is logged of a take, and says where that leaves its move.
+pub fn logged_take(stage: Stage, index: Size, number: Size) -> Text {
+  move = stage.moves[index]
+  recorded = move.takes[number - 1]
+  var text = "{move.name} take {number}: {recorded.rating.name}, with {cast_text(recorded.cast)}"
+  if recorded.cast != move.cast { text.add(" (planned for {cast_text(move.cast)})") }
+  text.add(".\n")
+  if recorded.fault(stage.checks) is some(fault) {
+    text.add("It's in doubt, by check {fault + 1}: {finding_text(stage.checks[fault])}.\n")
+  }
+
+  text + standing(stage, index)
+}
+
+// --- `cameras`, `markers`, `refit` and `amend-check` ---
+
+pub fn logged_check(stage: Stage, index: Size) -> Text {
+  check = stage.checks[index]
+  var text = "Check {index + 1}: {finding_text(check)}.\n"
+  if is_faulty_now(stage.checks, check.equipment) {
+    text.add(
+      "New takes with {equipment_text(check.equipment)} are in doubt until a good check is logged.\n"
+    )
+  }
+
+  text
+}
+
+// Says what a change to the checks has done: which takes it put in doubt or cleared, which takes
+// their moves now use, and which have to be shot again. Both stages have the same moves and takes.
+pub fn consequences(before: Stage, after: Stage, now: Moment) -> Text {
+  var rows = List<List<Text>>(), changed = List<Size>(), reopened = Set<Size>()
+  for index, move in after.moves {
+    if move.is_dropped { continue }
+    doubted = newly_doubted(move, before.checks, after.checks)
+    cleared = newly_doubted(move, after.checks, before.checks)
+    var changes = List<Text>()
+    if not doubted.is_empty() { changes.push("doubt on {take_numbers(doubted)}") }
+    if not cleared.is_empty() { changes.push("{take_numbers(cleared)} cleared") }
+    if changes.is_empty() { continue }
+
+    (was, picked) = (move.pick(before.checks), move.pick(after.checks))
+    rows.push([
+      "  {move.name}",
+      changes.join("; "),
+      pick_change(move, was, picked, not doubted.is_empty()),
+    ])
+    if was is not none and picked is none { _ = reopened.add(index) }
+    changed.push(index)
+  }
+
+  if rows.is_empty() { return "" }
+
+  groups = shots.remaining(after)
+  scope = if groups.is_empty() { "" } else { " in all" }
+  last_lines = ending(after, groups, scope, find_misfits(after, now), changed)
+  "{table_text(rows)}\n{groups_text(after, only_moves(groups, reopened), now)}{last_lines}"
+}
+
+// Returns the takes that are in doubt by the checks `after`, but weren't by those `before`.
+fn newly_doubted(move: Move, before: [Check], after: [Check]) -> List<Take> {
+  move.takes.filter(
+    recorded => recorded.fault(before) is none and recorded.fault(after) is not none
+  )
+}
+
+fn pick_change(move: Move, was: Size?, picked: Size?, has_new_doubt: Bool) -> Text {
+  number = picked else return if was is none { "still to shoot" } else { "RESHOOT" }
+  verb = if was == picked { "keeps" } else if has_new_doubt { "falls back to" } else { "now uses" }
+  "{verb} {pick_text(move, number)}"
+}
+
+// A fault in the markers of someone who is in no take may have been logged under the wrong name.
+pub fn no_take_warning(stage: Stage, index: Size) -> Text {
+  check = stage.checks[index]
+  :markers(performer) = check.equipment else return ""
+  if not check.finding.is_fault { return "" }
+  has_take = stage.moves.any(move => move.takes.any(recorded => recorded.cast.has(performer)))
+  if has_take { "" } else { "No take has {performer} in it.\n" }
+}
+
+// A fault that follows a good check with no take between may have been typed to correct that check.
+pub fn shield_warning(stage: Stage, index: Size) -> Text {
+  shield = shields.shielding_check(stage, index) else return ""
+  "This doesn't reach takes before check {shield + 1}. If that check was wrong, use amend-check.\n"
+}
+
+// --- `list` and `schedule` ---
 
 // Lists the remaining shots, or only those that need one performer.
 pub fn shot_list(stage: Stage, performer: Text?, now: Moment) -> Text {
@@ -272,106 +375,19 @@ pub fn timetable(stage: Stage, now: Moment) -> Text {
     + check_reminder(stage, none, now)
 }
 
-fn equipment_text(equipment: Equipment) -> Text {
-  match equipment {
-    :cameras => "the cameras"
-    :markers(performer) => "{performer}'s markers"
-  }
-}
-
-fn finding_text(check: Check) -> Text {
-  what = equipment_text(check.equipment)
-  match check.finding {
-    :passed => "{what} passed"
-    :failed => "{what} FAILED"
-    :routine_refit => "{what} were refitted"
-    :slipped_refit => "{what} had SLIPPED, and were refitted"
-    :void => "void (it was for {what})"
-  }
-}
-
-pub fn logged_check(stage: Stage, index: Size) -> Text {
-  check = stage.checks[index]
-  var text = "Check {index + 1}: {finding_text(check)}.\n"
-  if is_faulty_now(stage.checks, check.equipment) {
-    text.add(
-      "New takes with {equipment_text(check.equipment)} are in doubt until a good check is logged.\n"
-    )
-  }
-
-  text
-}
-
-// A fault in the markers of someone who is in no take may have been logged under the wrong name.
-pub fn no_take_warning(stage: Stage, index: Size) -> Text {
-  check = stage.checks[index]
-  :markers(performer) = check.equipment else return ""
-  if not check.finding.is_fault { return "" }
-  has_take = stage.moves.any(move => move.takes.any(recorded => recorded.cast.has(performer)))
-  if has_take { "" } else { "No take has {performer} in it.\n" }
-}
-
-// A fault that follows a good check with no take between may have been typed to correct that check.
-pub fn shield_warning(stage: Stage, index: Size) -> Text {
-  shield = shields.shielding_check(stage, index) else return ""
-  "This doesn't reach takes before check {shield + 1}. If that check was wrong, use amend-check.\n"
-}
-
-// Returns the takes that are in doubt by the checks `after`, but weren't by those `before`.
-fn newly_doubted(move: Move, before: [Check], after: [Check]) -> List<Take> {
-  move.takes.filter(
-    recorded => recorded.fault(before) is none and recorded.fault(after) is not none
-  )
-}
-
-fn pick_change(move: Move, was: Size?, picked: Size?, has_new_doubt: Bool) -> Text {
-  number = picked else return if was is none { "still to shoot" } else { "RESHOOT" }
-  verb = if was == picked { "keeps" } else if has_new_doubt { "falls back to" } else { "now uses" }
-  "{verb} {pick_text(move, number)}"
-}
-
-// Says what a change to the checks has done: which takes it put in doubt or cleared, which takes
-// their moves now use, and which have to be shot again. Both stages have the same moves and takes.
-pub fn consequences(before: Stage, after: Stage, now: Moment) -> Text {
-  var rows = List<List<Text>>(), changed = List<Size>(), reopened = Set<Size>()
-  for index, move in after.moves {
-    if move.is_dropped { continue }
-    doubted = newly_doubted(move, before.checks, after.checks)
-    cleared = newly_doubted(move, after.checks, before.checks)
-    var changes = List<Text>()
-    if not doubted.is_empty() { changes.push("doubt on {take_numbers(doubted)}") }
-    if not cleared.is_empty() { changes.push("{take_numbers(cleared)} cleared") }
-    if changes.is_empty() { continue }
-
-    (was, picked) = (move.pick(before.checks), move.pick(after.checks))
-    rows.push([
-      "  {move.name}",
-      changes.join("; "),
-      pick_change(move, was, picked, not doubted.is_empty()),
-    ])
-    if was is not none and picked is none { _ = reopened.add(index) }
-    changed.push(index)
-  }
-
+// An empty list shouldn't send anyone home while a failed check could still call them back.
+fn check_reminder(stage: Stage, performer: Text?, now: Moment) -> Text {
+  var counts = Map<Equipment, Int>()
+  for equipment in reminders.awaiting_checks(stage, performer, now) { counts.increment(equipment) }
+  rows: List<List<Text>> = counts.map((equipment, count) => [
+    "  {equipment_text(equipment)}",
+    count.with_noun("move", "moves"),
+  ])
   if rows.is_empty() { return "" }
-
-  groups = shots.remaining(after)
-  scope = if groups.is_empty() { "" } else { " in all" }
-  last_lines = ending(after, groups, scope, find_misfits(after, now), changed)
-  "{table_text(rows)}\n{groups_text(after, only_moves(groups, reopened), now)}{last_lines}"
+  "\nCheck these before anyone leaves, since a fault could still reopen finished moves:\n{table_text(rows)}"
 }
 
-// Names the good checks that a take was shot under, as in "cameras #3, Ana #5".
-fn calibrations_text(stage: Stage, recorded: Take) -> Text {
-  var parts: List<(Text, Equipment)> = [("cameras", :cameras)]
-  for performer in recorded.cast { parts.push((performer, :markers(performer))) }
-  parts
-    .map(((label, equipment)) => match calibration(stage.checks, equipment, recorded.position) {
-      some(index) => "{label} #{index + 1}"
-      none => "{label} unchecked"
-    })
-    .join(", ")
-}
+// --- `show`, `picks` and `checks` ---
 
 pub fn move_history(stage: Stage, index: Size) -> Text {
   claim names_passed_over_choice(result, stage, stage.moves[index])
@@ -416,6 +432,8 @@ pub fn check_history(stage: Stage) -> Text {
 
   if rows.is_empty() { "No checks have been logged.\n" } else { table_text(rows) }
 }
+
+// --- Refusals ---
 
 pub fn explain(refusal: Refusal) -> Text {
   match refusal {
