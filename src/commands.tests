@@ -1,8 +1,11 @@
-// Compares what the commands print with a model that's written from SPEC.md's words. Where the code
-// looks outward from a take for a fault, the model goes through the day, and marks takes as it
-// goes.
+// Compares what the commands print with a model of the rules in README.md and NOTES.md. Where the
+// code looks outward from a take for a fault, the model goes through the day, and marks takes as it
+// goes. It mustn't use the code's rules or wording, however alike they look, or one slip would
+// change both.
 import json
 import random
+
+// --- The steps of a day, and how their parts are typed and printed ---
 
 type Person = ana | mere | tama
 
@@ -50,13 +53,6 @@ fn names(people: [Person], separator: Str) -> Text {
 // The names were added in lower case.
 fn typed(people: People?) -> Text { names(people else return "", " ").upper_ascii() }
 
-// Returns how a name is typed to `performer` or `move`, and how their answer begins.
-fn introduce(name: Str, kind: Str, is_known: Bool) -> (Text, Text) {
-  if is_known { (name.upper_ascii(), "") } else { (name, "New {kind}: ") }
-}
-
-fn after_option(after: Int?) -> Text { "--after {after else return ""}" }
-
 fn clock_text(hour: Int) -> Text { "Tue 12 Jan 2027 0{hour}:00" }
 
 // The model's minutes count from the midnight that starts Tuesday.
@@ -80,6 +76,8 @@ fn moves_text(count: Int) -> Text {
 
 // Here and below, no person stands for the cameras.
 fn equipment_text(person: Person?) -> Text { "{(person else return "the cameras").name}'s markers" }
+
+// --- What the model keeps, and how it works out doubt and picks ---
 
 data ModelTake {
   move: MoveName,
@@ -130,7 +128,7 @@ type Event = shot(Size) | checked(Size)
 
 type Model {
   clock: Int = 1,
-  hours: Map<Person, Int> = Map(),
+  departures: Map<Person, Int> = Map(),  // the hour at which each leaves
   casts: Map<MoveName, List<Person>> = Map(),
   dropped: Set<MoveName> = Set(),
   takes: List<ModelTake> = [],
@@ -142,9 +140,6 @@ type Model {
   usual_minutes: Int = 5,
   arrivals: Map<Person, Int> = Map(),
 }
-
-// Chooses a number for `--after`. It may be one more than there are checks.
-fn Model.place(self, nth: Nth?) -> Int? { (try nth) % (@checks.size + 2) }
 
 // Rewrites the day as if the take at `index` had been logged on time, just after this check.
 fn Model.backdate(edit self, index: Size, check_number: Int) {
@@ -204,6 +199,8 @@ fn Model.pick(self, move: MoveName) -> ModelTake? {
     else sound.last_where(shot => shot.rating is :ok)
 }
 
+// --- The answers that the model expects ---
+
 // The lines for those of these moves that have a choice, but can't use it.
 fn Model.choice_lines(self, moves: [MoveName]) -> List<Text> {
   moves.filter_map(move => {
@@ -222,7 +219,7 @@ fn Model.wanted(self, performer: Person?) -> List<MoveName> {
 }
 
 fn Model.heading(self, cast: [Person], deadline: Int) -> Text {
-  first = cast.filter(person => @hours[person] == deadline)
+  first = cast.filter(person => @departures[person] == deadline)
   who = if first == cast { "" } else { names(first, " and ") + " " }
   verb = if @clock >= deadline {
     "ALREADY LEFT"
@@ -236,7 +233,7 @@ fn Model.heading(self, cast: [Person], deadline: Int) -> Text {
 }
 
 fn Model.deadline(self, move: MoveName) -> Int {
-  @casts[move].map(person => @hours[person]).sorted()[0]
+  @casts[move].map(person => @departures[person]).sorted()[0]
 }
 
 fn Model.in_order(self, moves: [MoveName]) -> List<MoveName> {
@@ -268,7 +265,7 @@ fn Model.reminder(self, performer: Person?) -> List<Text> {
     .filter_map(move => @pick(move))
     .filter(shot => performer is not some(who) or (@casts[shot.move] + shot.cast).has(who))
     .flat_map(shot => shot.unchecked)
-    .filter(person => person is not some(who) or who == performer or @hours[who] > @clock)
+    .filter(person => person is not some(who) or who == performer or @departures[who] > @clock)
   var lines = List<Text>()
   for person in needed {
     lines.push_unique(
@@ -293,7 +290,7 @@ fn Model.list(self, performer: Person?) -> List<Text> {
   )
   @shot_lines(left)
     + ["{count} left to shoot{scope}."]
-    + @warning(left, @clock * 60)
+    + @wont_fit_line(left, @clock * 60)
     + @choice_lines(theirs)
     + @reminder(performer)
 }
@@ -312,7 +309,7 @@ fn Model.can_shoot(self, move: MoveName, minute: Int) -> Bool {
   end = minute + @length(move)
   @stretches.any(((from, to)) => from <= minute and end <= to)
     and @casts[move].all(
-      person => (@arrivals.get(person) else 0) <= minute and end <= @hours[person] * 60
+      person => (@arrivals.get(person) else 0) <= minute and end <= @departures[person] * 60
     )
 }
 
@@ -332,7 +329,7 @@ fn Model.place_moves(self, start: Int) -> (List<Text>, List<MoveName>) {
 }
 
 // The line that follows a count of these moves.
-fn Model.warning(self, counted: [MoveName], start: Int) -> List<Text> {
+fn Model.wont_fit_line(self, counted: [MoveName], start: Int) -> List<Text> {
   (_, misfits) = @place_moves(start)
   lost = counted.filter(move => misfits.has(move))
   if @stretches.is_empty() or lost.is_empty() { return [] }
@@ -348,7 +345,7 @@ fn Model.schedule(self, start: Int) -> List<Text> {
   count = if left == 0 { "Nothing is" } else { moves_text(left) }
   lines
     + ["{count} left to shoot."]
-    + @warning(misfits, start)
+    + @wont_fit_line(misfits, start)
     + @choice_lines(@wanted(none))
     + then.reminder(none)
 }
@@ -373,7 +370,7 @@ fn Model.standing(self, move: MoveName) -> List<Text> {
   [line] + @choice_lines([move])
 }
 
-fn Model.check_lines(self) -> List<Text> {
+fn Model.check_history(self) -> List<Text> {
   if @checks.is_empty() { return ["No checks have been logged."] }
   List.filled_by(@checks.size, i => "#{i + 1} {clock_text(@checks[i].hour)} {@checks[i].text()}")
 }
@@ -403,7 +400,7 @@ fn Model.check_answer(self, before: Model, index: Size) -> List<Text> {
     + changes
     + @shot_lines(left.filter(move => before.pick(move) is not none))
     + [total]
-    + @warning(left, @clock * 60)
+    + @wont_fit_line(left, @clock * 60)
     + @choice_lines(@wanted(none).filter(move => @change_line(before, move) is not none))
 }
 
@@ -451,6 +448,8 @@ fn Model.change_line(self, before: Model, move: MoveName) -> Text? {
   "{move.name} {change} {outcome}{mark}"
 }
 
+// --- Following a step, and comparing its answer ---
+
 // Runs a command line, and returns the lines that it prints, without blank ones or padding.
 fn Model.run(self, edit stage: Stage, line: Str) -> List<Text> {
   now = time.parse("2027-01-12T0{@clock}:00:00+13:00") else panic("that's a time")
@@ -458,14 +457,109 @@ fn Model.run(self, edit stage: Stage, line: Str) -> List<Text> {
   printed.lines().filter(row => not row.is_blank()).map(row => row.words().list().join(" "))
 }
 
-fn check_line(person: Person?, result: Correction) -> Text? {
-  match (person, result) {
-    (none, :pass | :fail) => "cameras {result.name}"
-    (some(who), :pass | :fail) => "markers {typed([who])} {result.name}"
-    (some(who), :routine | :slipped) => "refit {typed([who])} {result.name}"
-    else => none
+// Takes a step in the model and on the stage, and then saves the stage and reads it back.
+fn Model.follow(edit self, edit stage: Stage, step: Step) {
+  match step {
+    :plan(move, people) => @follow_plan(edit stage, move, people)
+    :drop(move) => @follow_drop(edit stage, move)
+    :leave(person, hour) => @follow_leave(edit stage, person, hour)
+    :set_clock(hour) => @clock = hour
+    :shoot(move, rating, people, nth_place) =>
+      @follow_shoot(edit stage, move, rating, people, nth_place)
+    :amend(nth, rating, people, nth_place) =>
+      @follow_amend(edit stage, nth, rating, people, nth_place)
+    :check(person, result) => @follow_check(edit stage, person, result)
+    :amend_check(nth, result, given_to) => @follow_amend_check(edit stage, nth, result, given_to)
+    :choose(move, nth) => @follow_choose(edit stage, move, nth)
+    :set_hours(day, ticks) => @follow_set_hours(edit stage, day, ticks)
+    :set_minutes(length, move) => @follow_set_minutes(edit stage, length, move)
+    :arrive(person, tick) => @follow_arrive(edit stage, person, tick)
   }
+
+  stage = Stage.decode(json.encode(stage))
 }
+
+// Returns how a name is typed to `performer` or `move`, and how their answer begins.
+fn introduce(name: Str, kind: Str, is_known: Bool) -> (Text, Text) {
+  if is_known { (name.upper_ascii(), "") } else { (name, "New {kind}: ") }
+}
+
+fn Model.follow_plan(edit self, edit stage: Stage, move: MoveName, people: People) {
+  (name, news) = introduce(move.name, "move", is_known: @casts.has(move))
+  @casts[move] = members(people)
+  _ = @dropped.swap_remove(move)
+  var answer: List<Text> = ["{news}{move.name} is planned for {names(members(people), " + ")}."]
+  if @pick(move) is not none { answer += @standing(move) }
+  expect @run(edit stage, "move {name} {typed(people)}") == answer
+}
+
+fn Model.follow_drop(edit self, edit stage: Stage, move: MoveName) {
+  _ = @dropped.add(move)
+  expect @run(edit stage, "drop {move.name}") == ["{move.name} is dropped."]
+}
+
+fn Model.follow_leave(edit self, edit stage: Stage, person: Person, hour: Hour) {
+  (name, news) = introduce(person.name, "performer", is_known: @departures.has(person))
+  @departures[person] = hour
+  line = "performer {name} 2027-01-12 0{hour}:00"
+  @expect_setting(edit stage, line, "{news}{person.name} leaves {clock_text(hour)}.")
+}
+
+fn Model.follow_shoot(
+  edit self,
+  edit stage: Stage,
+  move: MoveName,
+  rating: Rating,
+  people: People?,
+  nth_place: Nth?,
+) {
+  after = @place(nth_place)
+  line = "take {move.name.upper_ascii()} {rating.name} {typed(people)} {after_option(after)}"
+  if @dropped.has(move) {
+    expect @run(edit stage, line) fails Refusal.dropped_move(_)
+    return
+  }
+
+  if after == @checks.size + 1 {
+    expect @run(edit stage, line) fails Refusal.unknown_check(_)
+    return
+  }
+
+  number = @takes_of(move).size + 1
+  cast = if people is some(named) { members(named) } else { @casts[move] }
+  @events.push(:shot(@takes.size))
+  if after is some(check_number) { @backdate(@takes.size, check_number) }
+  @takes.push(ModelTake { move, number, rating, cast, hour: @clock })
+  @expect_take(edit stage, line, @takes.size - 1)
+}
+
+fn Model.follow_amend(
+  edit self,
+  edit stage: Stage,
+  nth: Nth,
+  rating: Rating,
+  people: People?,
+  nth_place: Nth?,
+) {
+  if @takes.is_empty() { return }
+  (index, after) = (nth % @takes.size, @place(nth_place))
+  (move, number) = (@takes[index].move, @takes[index].number)
+  line = "amend {move.name} {number} {rating.name} {after_option(after)} {typed(people)}"
+  if after == @checks.size + 1 {
+    expect @run(edit stage, line) fails Refusal.unknown_check(_)
+    return
+  }
+
+  @takes[index].rating = rating
+  if people is some(named) { @takes[index].cast = members(named) }
+  if after is some(check_number) { @backdate(index, check_number) }
+  @expect_take(edit stage, line, index)
+}
+
+// Chooses a number for `--after`. It may be one more than there are checks.
+fn Model.place(self, nth: Nth?) -> Int? { (try nth) % (@checks.size + 2) }
+
+fn after_option(after: Int?) -> Text { "--after {after else return ""}" }
 
 // Runs a command that logs or amends the take at `index`, as the model already has. A take may be
 // in doubt by several checks, and the answer may name any of those.
@@ -487,8 +581,65 @@ fn Model.expect_take(edit self, edit stage: Stage, line: Str, index: Size) {
   }
 }
 
+fn check_command(person: Person?, result: Correction) -> Text? {
+  match (person, result) {
+    (none, :pass | :fail) => "cameras {result.name}"
+    (some(who), :pass | :fail) => "markers {typed([who])} {result.name}"
+    (some(who), :routine | :slipped) => "refit {typed([who])} {result.name}"
+    else => none
+  }
+}
+
+fn Model.follow_check(edit self, edit stage: Stage, person: Person?, result: Correction) {
+  line = check_command(person, result) else return
+  before = copy self
+  @events.push(:checked(@checks.size))
+  @checks.push(ModelCheck { person, result, hour: @clock })
+  @mark_takes()
+  var answer = @check_answer(before, @checks.size - 1)
+  if result is :fail | :slipped { answer += before.shield_line(person) }
+  if person is some(who)
+      and result is :fail | :slipped
+      and @takes.all(shot => not shot.cast.has(who)) {
+    answer.push("No take has {who.name} in it.")
+  }
+
+  expect @run(edit stage, line) == answer
+}
+
+fn Model.follow_amend_check(
+  edit self,
+  edit stage: Stage,
+  nth: Nth,
+  result: Correction,
+  given_to: Person?,
+) {
+  index = nth % (@checks.size + 1)
+  line = "amend-check {index + 1} {result.name} {typed(given_to.map(who => [who]))}"
+  if index == @checks.size {
+    expect @run(edit stage, line) fails Refusal.unknown_check(_)
+    return
+  }
+
+  if @checks[index].person is none and result is :routine | :slipped {
+    expect @run(edit stage, line) fails Refusal.refit_of_cameras
+    return
+  }
+
+  if @checks[index].person is none and given_to is not none {
+    expect @run(edit stage, line) fails Refusal.performer_for_cameras
+    return
+  }
+
+  before = copy self
+  @checks[index].result = result
+  if given_to is not none { @checks[index].person = given_to }
+  @mark_takes()
+  expect @run(edit stage, line) == @check_answer(before, index)
+}
+
 // Chooses a take, whose number may be one more than the move has, or clears the choice.
-fn Model.expect_choice(edit self, edit stage: Stage, move: MoveName, nth: Nth?) {
+fn Model.follow_choose(edit self, edit stage: Stage, move: MoveName, nth: Nth?) {
   takes = @takes_of(move)
   index = nth.map(count => count % (takes.size + 1))
   line = "use {move.name.upper_ascii()} {index.map(at => "{at + 1}") else ""}"
@@ -509,6 +660,49 @@ fn Model.expect_choice(edit self, edit stage: Stage, move: MoveName, nth: Nth?) 
   }
 }
 
+fn Model.follow_set_hours(edit self, edit stage: Stage, day: Day, ticks: [Tick]) {
+  times = ticks.map(tick => minute_of(day, tick))
+  operands = if times.is_empty() { "--clear" } else { times.map(time_text).join(" ") }
+  line = "hours {typed_day(day)} {operands}"
+  if times.size % 2 == 1 {
+    expect @run(edit stage, line) fails Refusal.unpaired_times
+    return
+  }
+
+  if not times.is_sorted() or Set.of(times).size < times.size {
+    expect @run(edit stage, line) fails Refusal.times_out_of_order
+    return
+  }
+
+  pairs = List.filled_by(times.size / 2, i => (times[2 * i], times[2 * i + 1]))
+  @stretches = @stretches.filter(((from, _)) => from / 1440 != Int(day)) + pairs
+  answer = if pairs.is_empty() {
+    "Cleared the stage hours on {day_text(day)}."
+  } else {
+    @hours_line(day)
+  }
+
+  @expect_setting(edit stage, line, answer)
+}
+
+fn Model.follow_set_minutes(edit self, edit stage: Stage, length: Length, move: MoveName?) {
+  line = "minutes {length} {move?.name.upper_ascii() else ""}"
+  if length == 0 {
+    expect @run(edit stage, line) fails Refusal.minutes_out_of_range(_)
+    return
+  }
+
+  if move is some(named) { @minutes[named] = length } else { @usual_minutes = length }
+  @expect_setting(edit stage, line, "{move?.name else "The usual move"} takes {length} min.")
+}
+
+fn Model.follow_arrive(edit self, edit stage: Stage, person: Person, tick: Tick) {
+  minute = minute_of(:tuesday, tick)
+  @arrivals[person] = minute
+  line = "arrives {typed([person])} 2027-01-12 {time_text(minute)}"
+  @expect_setting(edit stage, line, "{person.name} arrives {moment_text(minute)}.")
+}
+
 // Runs a command that sets a time, as the model already has. Its answer has to end with the warning
 // that `list` now gives, if there is one.
 fn Model.expect_setting(self, edit stage: Stage, line: Str, answer: Text) {
@@ -517,147 +711,7 @@ fn Model.expect_setting(self, edit stage: Stage, line: Str, answer: Text) {
   expect printed == [answer] + warning
 }
 
-// Takes a step in the model and on the stage, and then saves the stage and reads it back.
-fn Model.follow(edit self, edit stage: Stage, step: Step) {
-  before = copy self
-  match step {
-    :plan(move, people) => {
-      @casts[move] = members(people)
-      _ = @dropped.swap_remove(move)
-      (name, news) = introduce(move.name, "move", is_known: before.casts.has(move))
-      var answer: List<Text> = ["{news}{move.name} is planned for {names(members(people), " + ")}."]
-      if @pick(move) is not none { answer += @standing(move) }
-      expect @run(edit stage, "move {name} {typed(people)}") == answer
-    }
-    :drop(move) => {
-      _ = @dropped.add(move)
-      expect @run(edit stage, "drop {move.name}") == ["{move.name} is dropped."]
-    }
-    :leave(person, hour) => {
-      @hours[person] = hour
-      (name, news) = introduce(person.name, "performer", is_known: before.hours.has(person))
-      line = "performer {name} 2027-01-12 0{hour}:00"
-      @expect_setting(edit stage, line, "{news}{person.name} leaves {clock_text(hour)}.")
-    }
-    :set_clock(hour) => @clock = hour
-    :shoot(move, rating, people, nth_place) => {
-      after = @place(nth_place)
-      line = "take {move.name.upper_ascii()} {rating.name} {typed(people)} {after_option(after)}"
-      if @dropped.has(move) {
-        expect @run(edit stage, line) fails Refusal.dropped_move(_)
-        return
-      }
-
-      if after == @checks.size + 1 {
-        expect @run(edit stage, line) fails Refusal.unknown_check(_)
-        return
-      }
-
-      number = @takes_of(move).size + 1
-      cast = if people is some(named) { members(named) } else { @casts[move] }
-      @events.push(:shot(@takes.size))
-      if after is some(check_number) { @backdate(@takes.size, check_number) }
-      @takes.push(ModelTake { move, number, rating, cast, hour: @clock })
-      @expect_take(edit stage, line, @takes.size - 1)
-    }
-    :amend(nth, rating, people, nth_place) => {
-      if @takes.is_empty() { return }
-      (index, after) = (nth % @takes.size, @place(nth_place))
-      (move, number) = (@takes[index].move, @takes[index].number)
-      line = "amend {move.name} {number} {rating.name} {after_option(after)} {typed(people)}"
-      if after == @checks.size + 1 {
-        expect @run(edit stage, line) fails Refusal.unknown_check(_)
-        return
-      }
-
-      @takes[index].rating = rating
-      if people is some(named) { @takes[index].cast = members(named) }
-      if after is some(check_number) { @backdate(index, check_number) }
-      @expect_take(edit stage, line, index)
-    }
-    :check(person, result) => {
-      line = check_line(person, result) else return
-      @events.push(:checked(@checks.size))
-      @checks.push(ModelCheck { person, result, hour: @clock })
-      @mark_takes()
-      var answer = @check_answer(before, @checks.size - 1)
-      if result is :fail | :slipped { answer += before.shield_line(person) }
-      if person is some(who)
-          and result is :fail | :slipped
-          and @takes.all(shot => not shot.cast.has(who)) {
-        answer.push("No take has {who.name} in it.")
-      }
-
-      expect @run(edit stage, line) == answer
-    }
-    :amend_check(nth, result, given_to) => {
-      index = nth % (@checks.size + 1)
-      line = "amend-check {index + 1} {result.name} {typed(given_to.map(who => [who]))}"
-      if index == @checks.size {
-        expect @run(edit stage, line) fails Refusal.unknown_check(_)
-        return
-      }
-
-      if @checks[index].person is none and result is :routine | :slipped {
-        expect @run(edit stage, line) fails Refusal.refit_of_cameras
-        return
-      }
-
-      if @checks[index].person is none and given_to is not none {
-        expect @run(edit stage, line) fails Refusal.performer_for_cameras
-        return
-      }
-
-      @checks[index].result = result
-      if given_to is not none { @checks[index].person = given_to }
-      @mark_takes()
-      expect @run(edit stage, line) == @check_answer(before, index)
-    }
-    :choose(move, nth) => @expect_choice(edit stage, move, nth)
-    :set_hours(day, ticks) => {
-      times = ticks.map(tick => minute_of(day, tick))
-      operands = if times.is_empty() { "--clear" } else { times.map(time_text).join(" ") }
-      line = "hours {typed_day(day)} {operands}"
-      if times.size % 2 == 1 {
-        expect @run(edit stage, line) fails Refusal.unpaired_times
-        return
-      }
-
-      if not times.is_sorted() or Set.of(times).size < times.size {
-        expect @run(edit stage, line) fails Refusal.times_out_of_order
-        return
-      }
-
-      pairs = List.filled_by(times.size / 2, i => (times[2 * i], times[2 * i + 1]))
-      @stretches = @stretches.filter(((from, _)) => from / 1440 != Int(day)) + pairs
-      answer = if pairs.is_empty() {
-        "Cleared the stage hours on {day_text(day)}."
-      } else {
-        @hours_line(day)
-      }
-
-      @expect_setting(edit stage, line, answer)
-    }
-    :set_minutes(length, move) => {
-      line = "minutes {length} {move?.name.upper_ascii() else ""}"
-      if length == 0 {
-        expect @run(edit stage, line) fails Refusal.minutes_out_of_range(_)
-        return
-      }
-
-      if move is some(named) { @minutes[named] = length } else { @usual_minutes = length }
-      @expect_setting(edit stage, line, "{move?.name else "The usual move"} takes {length} min.")
-    }
-    :arrive(person, tick) => {
-      minute = minute_of(:tuesday, tick)
-      @arrivals[person] = minute
-      line = "arrives {typed([person])} 2027-01-12 {time_text(minute)}"
-      @expect_setting(edit stage, line, "{person.name} arrives {moment_text(minute)}.")
-    }
-  }
-
-  stage = Stage.decode(json.encode(stage))
-}
+// --- Comparing the commands that only print ---
 
 fn Model.expect_history(self, edit stage: Stage, move: MoveName) {
   printed = @run(edit stage, "show {move.name}")
@@ -685,7 +739,6 @@ fn Model.expect_no_hidden_choice(self, edit stage: Stage) {
   }
 }
 
-// Compares the commands that only print.
 fn Model.expect_views(self, edit stage: Stage) {
   @expect_no_hidden_choice(edit stage)
   for move in MoveName.all { @expect_history(edit stage, move) }
@@ -694,7 +747,7 @@ fn Model.expect_views(self, edit stage: Stage) {
   }
 
   expect @run(edit stage, "picks") == @picks()
-  expect @run(edit stage, "checks") == @check_lines()
+  expect @run(edit stage, "checks") == @check_history()
   expect @run(edit stage, "list") == @list(none)
   for person in Person.all {
     expect @run(edit stage, "list {typed([person])}") == @list(person)
@@ -707,6 +760,8 @@ fn Model.expect_views(self, edit stage: Stage) {
     expect @run(edit stage, "schedule 2027-01-12 01:07") == @schedule(67)
   }
 }
+
+// --- Whole days ---
 
 fn expect_day(steps: [Step]) {
   var stage = Stage(), model = Model {}
