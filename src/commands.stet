@@ -184,7 +184,7 @@ pub fn apply(edit stage: Stage, command: Command, now: Moment) -> Text {
       before = copy stage
       stage.amend_check(number, correction.finding, performer)
       prove is_effect(command, old stage, stage, now)
-      report.logged_check(stage, number - 1) + report.consequences(before, stage, now)
+      report.amended_check(before, stage, number - 1, now)
     }
     :use(move, number) => {
       index = stage.move_index(move)
@@ -241,8 +241,5 @@ fn log_check(edit stage: Stage, equipment: Equipment, finding: Finding, now: Mom
 
   before = copy stage
   index = stage.log_check(equipment, finding, now)
-  report.logged_check(stage, index)
-    + report.consequences(before, stage, now)
-    + report.no_take_warning(stage, index)
-    + report.shield_warning(stage, index)
+  report.logged_check(before, stage, index, now)
 }

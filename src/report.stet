@@ -264,7 +264,20 @@ pub fn logged_take(stage: Stage, index: Size, number: Size) -> Text {
 
 // --- `cameras`, `markers`, `refit` and `amend-check` ---
 
-pub fn logged_check(stage: Stage, index: Size) -> Text {
+// In both of these, `before` is the stage as it was until the check at `index` was logged or
+// amended.
+pub fn logged_check(before: Stage, after: Stage, index: Size, now: Moment) -> Text {
+  check_confirmation(after, index)
+    + consequences(before, after, now)
+    + no_take_warning(after, index)
+    + shield_warning(after, index)
+}
+
+pub fn amended_check(before: Stage, after: Stage, index: Size, now: Moment) -> Text {
+  check_confirmation(after, index) + consequences(before, after, now)
+}
+
+fn check_confirmation(stage: Stage, index: Size) -> Text {
   check = stage.checks[index]
   var text = "Check {index + 1}: {finding_text(check)}.\n"
   if is_faulty_now(stage.checks, check.equipment) {
@@ -278,7 +291,7 @@ pub fn logged_check(stage: Stage, index: Size) -> Text {
 
 // Says what a change to the checks has done: which takes it put in doubt or cleared, which takes
 // their moves now use, and which have to be shot again. Both stages have the same moves and takes.
-pub fn consequences(before: Stage, after: Stage, now: Moment) -> Text {
+fn consequences(before: Stage, after: Stage, now: Moment) -> Text {
   var rows = List<List<Text>>(), changed = List<Size>(), reopened = Set<Size>()
   for index, move in after.moves {
     if move.is_dropped { continue }
@@ -321,7 +334,7 @@ fn pick_change(move: Move, was: Size?, picked: Size?, has_new_doubt: Bool) -> Te
 }
 
 // A fault in the markers of someone who is in no take may have been logged under the wrong name.
-pub fn no_take_warning(stage: Stage, index: Size) -> Text {
+fn no_take_warning(stage: Stage, index: Size) -> Text {
   check = stage.checks[index]
   :markers(performer) = check.equipment else return ""
   if not check.finding.is_fault { return "" }
@@ -330,7 +343,7 @@ pub fn no_take_warning(stage: Stage, index: Size) -> Text {
 }
 
 // A fault that follows a good check with no take between may have been typed to correct that check.
-pub fn shield_warning(stage: Stage, index: Size) -> Text {
+fn shield_warning(stage: Stage, index: Size) -> Text {
   shield = shields.shielding_check(stage, index) else return ""
   "This doesn't reach takes before check {shield + 1}. If that check was wrong, use amend-check.\n"
 }
