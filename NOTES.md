@@ -46,11 +46,11 @@
   shot at 11:11.
 
 ### Takes, checks and choices
-- "Acceptable" and "approved" are the same: a rating of `best` or `ok`.
+- SPEC.md's "acceptable" take is the same as an approved one.
 - An approved take with a stand-in finishes its move. Reshoots go by the move's planned cast, even if
   they have left, so a reshoot isn't on the stand-in's own list until `move` gives it to them.
-- A check or a correction that changes no take's doubt prints no moves, no count and no `WON'T FIT`
-  line.
+- Of the remaining shots, a check or its correction lists only those that it reopened. If it changes
+  no take's doubt, it prints no count and no `WON'T FIT` line.
 - Whether a take is before or after a check, for `This doesn't reach takes before check 1.`, goes by
   its place and its real cast.
 - `move` names a choice that's being passed over only if the move is finished. A check names one
@@ -60,9 +60,8 @@
 - Casts with the same deadline are listed by name, and a cast's moves in the order of planning.
 - A performer has left once their time has come. They stay on the list, marked, and takes with them
   can still be logged. The list for everyone stops asking for their markers.
-- The checks still worth making go by each finished move's pick, even if it has a safe take to fall
-  back on, and never by a fallback. A performer's list counts the moves that are planned for them, or
-  whose pick they're in.
+- The checks still worth making count a move even if it has a safe take to fall back on. On a
+  performer's list, they count the moves that are planned for them, or whose pick they're in.
 - Two stretches can't touch, since each time has to be later than the last. None runs past midnight.
 - Hours that have passed still count as stage hours. If no others are set, nothing fits.
 - The `WON'T FIT` line's minutes are the total that those moves take, and not how much more time would

@@ -1,51 +1,112 @@
 # retake
 
-Numbers a motion capture stage's takes, remembers the calibration that each was shot under, and
-works out which moves need shooting again before each performer leaves.
+`retake` is a command for the operator of a motion capture stage. Between takes, you log what was
+shot, how the director rated it, and each check of the cameras or of a performer's markers. It numbers
+the takes, and remembers the calibration that each was shot under. When a check fails, it works out
+which takes are in doubt, and which moves have to be shot again before each performer leaves.
 
-Build it with `stet build -o tmp/retake`, and put that on your PATH. It keeps its log in
-retake.json in the working folder, or in the file that `--file` names. Times are New Zealand's.
-Operators who share a log should all name the same file, or a symbolic link to it. A copy or a hard
-link becomes a separate log, which gives out the same take numbers.
+Its main rules are [proved](#what-is-proved), such as which takes are in doubt and which moves are
+left. Saving the log and wording the answers are [only tested](#what-is-only-tested). Read its
+[limits](#limits) before you rely on it.
 
-Only `performer` starts a log. When it does, its answer begins with `Started a new log in
-retake.json.`, or the name that `--file` gave. If you didn't expect that, you're in the wrong folder
-or have mistyped the name. Delete the new file, or later commands will go on using it.
+## A day on the stage
 
-## A morning on the stage
+Build it with `stet build -o tmp/retake`, and put that file on your PATH. To try it, go to an empty
+folder, and type the lines that begin with `$`. Each example carries on from the one before. Times
+are New Zealand's, and the examples are set in 2099 so that nobody has left yet.
 
-    retake performer Ana 2027-01-15 17:00     # who is here, and when they leave
-    retake performer Tama 2027-01-13 12:30
-    retake move walk Ana                      # the moves to shoot, and their casts
-    retake move duel Ana Tama
-    retake take walk ok                       # walk take 1
-    retake cameras pass
-    retake take walk best                     # walk take 2
-    retake take duel best                     # duel take 1
-    retake cameras fail
+First say who is here and when they leave, and then which moves to shoot, and with whom. All of it is
+kept in a log, which is retake.json in the working folder, or the file that `--file` names.
 
-The last command prints:
+    $ retake performer Ana 2099-01-15 17:00
+    Started a new log in retake.json.
+    New performer: Ana leaves Thu 15 Jan 2099 17:00.
+    $ retake performer Tama 2099-01-13 12:30
+    New performer: Tama leaves Tue 13 Jan 2099 12:30.
+    $ retake move walk Ana
+    New move: walk is planned for Ana.
+    $ retake move duel Ana Tama
+    New move: duel is planned for Ana + Tama.
 
+Log each take and each check as it happens. The director rates a take `best`, `ok` or `reject`, and
+the first two count as approved. A move is finished while it has an approved take that is free of
+doubt.
+
+    $ retake take walk ok
+    walk take 1: ok, with Ana.
+    walk is finished, with take 1.
+    $ retake cameras pass
+    Check 1: the cameras passed.
+    $ retake take walk best
+    walk take 2: best, with Ana.
+    walk is finished, with take 2.
+    $ retake take duel best
+    duel take 1: best, with Ana + Tama.
+    duel is finished, with take 1.
+
+A failed check puts in doubt the takes since the last good one. A camera fault affects everyone, and
+a marker fault affects only the takes with that performer. Each move falls back to another approved
+take if it can, and otherwise goes back on the list.
+
+    $ retake cameras fail
     Check 2: the cameras FAILED.
     New takes with the cameras are in doubt until a good check is logged.
       walk  doubt on take 2  falls back to take 1
       duel  doubt on take 1  RESHOOT
 
-    Ana + Tama (Tama leaves Wed 13 Jan 2027 12:30)
+    Ana + Tama (Tama leaves Tue 13 Jan 2099 12:30)
       duel  next take 2  RESHOOT: doubt on take 1
 
     1 move left to shoot in all.
 
-Once the cameras are recalibrated, log `retake cameras pass` and carry on. Before anyone goes home,
-`retake list Tama` says what is left for them, and which checks are still worth making.
+Once the cameras are recalibrated, log a pass and carry on. Before anyone goes home, `list` says what
+is left for them, and which checks are still worth making.
+
+    $ retake cameras pass
+    Check 3: the cameras passed.
+    $ retake take duel best
+    duel take 2: best, with Ana + Tama.
+    duel is finished, with take 2.
+    $ retake list Tama
+    Nothing is left to shoot with Tama.
+
+    Check these before anyone leaves, since a fault could still reopen finished moves:
+      the cameras     1 move
+      Ana's markers   1 move
+      Tama's markers  1 move
+
+Make those checks. At the end of the day, `picks` gives the take to use for each finished move, with
+the numbers of the good checks that it was shot under, or `unchecked` where none came before it.
+
+    $ retake cameras pass
+    Check 4: the cameras passed.
+    $ retake markers Ana pass
+    Check 5: Ana's markers passed.
+    $ retake markers Tama pass
+    Check 6: Tama's markers passed.
+    $ retake list
+    Nothing is left to shoot.
+    $ retake picks
+    walk  take 1  ok    cameras unchecked, Ana unchecked
+    duel  take 2  best  cameras #3, Ana unchecked, Tama unchecked
+    2 moves finished.
+
+To look back, `retake show walk` prints that move's takes, and `retake checks` prints every check.
 
 ## Choosing a take
 
 A move's pick is its best rated take that is free of doubt, and the highest numbered of equals. If
-the director prefers another, choose it, and leave the ratings as they are:
+the director prefers another, choose it with `use`, and leave the ratings as they are.
 
-    retake use walk 1                         # walk is finished, with take 1 (chosen).
-    retake use walk                           # clears the choice
+    $ retake take walk best
+    walk take 3: best, with Ana.
+    walk is finished, with take 3.
+    $ retake use walk 1
+    walk is finished, with take 1 (chosen).
+    $ retake use walk
+    walk is finished, with take 3.
+
+With no number, `use` clears the choice, as it did there. **To look at a move's choice, use `show`.**
 
 The choice stands until you choose again or clear it, even if a better take is logged, or the move
 is recast, or dropped and brought back. `picks` marks it `chosen`, and the checks still worth making
@@ -64,38 +125,42 @@ take 2 is in doubt.` or `walk's chosen take 2 is rejected.` If it's both, it say
   planning. A performer's list has the moves that are planned for them, or whose chosen take they're in;
 - in the same place in the answer to a check or its correction, for just the moves in its rows.
 
-Older logs open with nothing chosen. Earlier versions refuse a log while it has a choice in it.
-
 ## Will it fit?
 
-Say when the stage can shoot, how long moves take, and who comes late. Each replaces what it set
-before. To carry on from the morning above:
+Say when the stage can shoot, how long moves take with all of their takes, and who comes late. Each
+setting replaces what it set before, and a reshoot needs all of its move's time again. `schedule` then
+prints a timetable from the time that you give it, or else from now.
 
-    retake hours 2027-01-13 11:00 11:45 12:00 13:00
-    retake minutes 10                         # the usual move, all takes included
-    retake minutes 30 duel                    # a reshoot needs all of that again
-    retake arrives Tama 2027-01-13 11:10
-    retake move haka Tama
-    retake schedule 2027-01-13 11:40          # with no time, it starts from now
-
-The last command prints:
-
-    Wed 13 Jan 2027 12:00  duel  30 min  Ana + Tama
+    $ retake move chase Ana Tama
+    New move: chase is planned for Ana + Tama.
+    $ retake move haka Tama
+    New move: haka is planned for Tama.
+    $ retake hours 2099-01-13 11:00 11:45 12:00 13:00
+    Stage hours on Tue 13 Jan 2099: 11:00-11:45, 12:00-13:00.
+    $ retake minutes 10
+    The usual move takes 10 min.
+    $ retake minutes 30 chase
+    chase takes 30 min.
+    $ retake arrives Tama 2099-01-13 11:10
+    Tama arrives Tue 13 Jan 2099 11:10.
+    $ retake schedule 2099-01-13 11:40
+    Tue 13 Jan 2099 12:00  chase  30 min  Ana + Tama
 
     These WON'T FIT:
-    Tama (leaves Wed 13 Jan 2027 12:30)
+    Tama (leaves Tue 13 Jan 2099 12:30)
       haka  next take 1  not shot yet
 
     2 moves left to shoot.
     1 move WON'T FIT in the schedule (10 min).
 
-and then any checks that are still worth making.
+    Check these before anyone leaves, since a fault could still reopen finished moves:
+      the cameras    1 move
+      Ana's markers  1 move
 
 The schedule follows one rule. The stage shoots one move at a time, in one go. At each free minute,
 it starts the first move on the list that can be shot then: its whole planned cast has arrived, and
-it will end within that stretch and by their first departure. If no move can start, it waits. It
-doesn't search for a better order, so a move that won't fit might if you shot in another. Nor does it
-allow any time for recalibrating. Minutes are real ones when the clocks change.
+it will end within that stretch and by their first departure. If no move can start, it waits. Minutes
+are real ones when the clocks change.
 
 Once any day has stage hours, `list`, `schedule`, and any check or correction that counts the moves
 left, add the `WON'T FIT` line after that count if some won't. `list Tama` counts only his moves, in
@@ -103,63 +168,110 @@ everyone's schedule. `performer`, `arrives`, `minutes`, and `hours` when it sets
 with the line that `list` would then print. Without stage hours there's no warning, and `schedule` is
 refused.
 
-A log from before there was a schedule opens as it is. But once this version has saved it, earlier
-ones refuse it, so operators who share a log should update together.
+## Putting things right
 
-## Logging late
+`amend` corrects a take, and `amend-check` corrects a check. Takes and checks keep their numbers,
+and can't be deleted. If you logged one by mistake, amend the take to `reject`, or the check to `void`.
 
-Doubt and calibrations go by each take's place among the checks, so log things in the order in which
-they happen. If you missed a take, look up the last check before it with `retake checks`:
+### Logging late
 
-    retake take walk best --after 1           # shot after check 1, and before check 2
-    retake amend walk 3 best --after 0        # no, it was shot before the first check
+Doubt and calibrations go by each take's place among the checks, and never by the computer's clock.
+So log things in the order in which they happen. If you missed a take, look up the last check before
+it with `retake checks`, and give that number to `--after`. Here a walk is logged between checks 1 and
+2, and then moved to before the first check.
+
+    $ retake take walk best --after 1
+    walk take 4: best, with Ana.
+    It's in doubt, by check 2: the cameras FAILED.
+    walk is finished, with take 3.
+    $ retake amend walk 4 best --after 0
+    walk take 4: best, with Ana.
+    walk is finished, with take 4.
 
 A void check counts as a place too. A late take gets its move's next number, and shows the time when
-it was logged. Name its cast if the move has been recast since.
+it was logged.
 
-Checks can't be moved or inserted, so one that's logged late goes at the end. Move each take that
-was really shot after it, giving its rating again. Say that Ana's slipped markers were refitted
-between walk's takes 1 and 2, and you only log that after take 2:
+A check that's logged late goes at the end. So move each take that was really shot after it, giving
+its rating again. Here Tama's slipped markers were refitted between haka's takes 1 and 2, but that's
+only logged after take 2.
 
-    retake refit Ana slipped                  # check 1, which puts both takes in doubt
-    retake amend walk 2 best --after 1        # take 2 is sound again
+    $ retake take haka ok
+    haka take 1: ok, with Tama.
+    haka is finished, with take 1.
+    $ retake take haka best
+    haka take 2: best, with Tama.
+    haka is finished, with take 2.
+    $ retake refit Tama slipped
+    Check 7: Tama's markers had SLIPPED, and were refitted.
+      haka  doubt on takes 1, 2  RESHOOT
+
+    Tama (leaves Tue 13 Jan 2099 12:30)
+      haka  next take 3  RESHOOT: doubt on takes 1, 2
+
+    2 moves left to shoot in all.
+    $ retake amend haka 2 best --after 7
+    haka take 2: best, with Tama.
+    haka is finished, with take 2.
 
 If you've already logged checks that really came after the late one, void those first. Log the late
 one, and then those again, in their true order. Then move every take that was shot after the late
 one, by the new check numbers.
 
-## Mistyping a check
+### Naming the wrong person
 
-A mistyped check can't be told from a true one. So `cameras pass` shields the takes before it, even
-if you meant `fail` and type that straight afterwards. Correct the check itself:
+If you logged a marker check or a refit for the wrong performer, give it to the right one. It keeps
+its number, place and time, and acts as if it had always been theirs. Here it was really Ana's markers
+that failed.
 
-    retake amend-check 1 fail
+    $ retake markers Tama fail
+    Check 8: Tama's markers FAILED.
+    New takes with Tama's markers are in doubt until a good check is logged.
+      haka  doubt on take 2  RESHOOT
 
-When `cameras`, `markers` or `refit` logs a fault, it looks at that equipment's previous check,
-ignoring void ones. If that's a pass or a routine refit, with some take that used the equipment
-before it and none after, the answer ends with:
+    Tama (leaves Tue 13 Jan 2099 12:30)
+      haka  next take 3  RESHOOT: doubt on takes 1, 2
 
-    This doesn't reach takes before check 1. If that check was wrong, use amend-check.
+    2 moves left to shoot in all.
+    $ retake amend-check 8 fail Ana
+    Check 8: Ana's markers FAILED.
+    New takes with Ana's markers are in doubt until a good check is logged.
+      walk  doubt on take 3  keeps take 4
+      haka  take 2 cleared   now uses take 2
 
-Takes of any rating count, even of dropped moves. Once a take with that equipment has followed the
-mistyped check, there's no such hint.
+    1 move left to shoot in all.
 
-## Naming the wrong person
-
-If you logged a marker check or a refit for the wrong performer, give it to the right one:
-
-    retake amend-check 4 fail Ana             # check 4 was of Ana's markers, and they failed
-
-It keeps its number, place and time, and acts as if it had always been hers. The answer says which
-takes that put in doubt, and which it cleared.
-
-Names match whatever their case and surrounding spaces, but near spellings aren't guessed at. Anna
-is a different person from Ana, and so is an Ana that was pasted with an invisible character. No
-command removes or renames a performer. So watch for these:
+Names match whatever their case and surrounding spaces, but Anna is a different person from Ana. Two
+things help you to notice a misspelling:
 
 - The answer begins with `New performer: ` or `New move: ` whenever one was added.
 - `markers Anna fail` and `refit Anna slipped` end with `No take has Anna in it.` if no take of any
   move has her, dropped or not. The check is still logged, so give it to Ana if it was hers.
+
+### Mistyping a check
+
+`cameras pass` shields the takes before it, even if you meant `fail` and type that straight
+afterwards. Correct the mistyped check itself.
+
+    $ retake cameras pass
+    Check 9: the cameras passed.
+    $ retake cameras fail
+    Check 10: the cameras FAILED.
+    New takes with the cameras are in doubt until a good check is logged.
+    This doesn't reach takes before check 9. If that check was wrong, use amend-check.
+    $ retake amend-check 9 fail
+    Check 9: the cameras FAILED.
+    New takes with the cameras are in doubt until a good check is logged.
+      haka  doubt on take 2  RESHOOT
+
+    Tama (leaves Tue 13 Jan 2099 12:30)
+      haka  next take 3  RESHOOT: doubt on takes 1, 2
+
+    2 moves left to shoot in all.
+
+`cameras`, `markers` and `refit` give that hint about `amend-check` when they log a fault, and that
+equipment's previous check was a pass or a routine refit. Void checks are ignored. Some take must have
+used the equipment before that check, and none after it. Takes of any rating count, even of dropped
+moves.
 
 ## Commands
 
@@ -181,13 +293,60 @@ command removes or renames a performer. So watch for these:
 | `arrives NAME DATE TIME` | Sets when a performer arrives. Anyone without an arrival is here from the start. |
 | `list [PERFORMER]` | Prints the remaining shots, grouped by cast, earliest departure first. |
 | `schedule [DATE TIME]` | Prints a timetable for the remaining shots, and those that won't fit, from now or as if it were the given time. |
-| `show MOVE` | Prints a move's takes, with their calibrations and any doubt. |
+| `show MOVE` | Prints a move's takes, with their calibrations and any doubt, and then its pick and any choice. |
 | `picks` | Prints the take to use for each finished move: the chosen one if it's approved and free of doubt, or else the best rated that is, and the highest numbered of equals. |
 | `checks` | Prints every check and refit, with its number. |
 
 It exits with 1 if it refuses a command, 2 for a wrong command line, 3 if the log can't be read or
-saved, and 4 if the command was carried out but its answer couldn't be printed. After a 3 from a
-failing disk, look at `show` or `checks` before you log the same thing again.
+saved, and 4 if the command was carried out but its answer couldn't be printed.
+
+## Limits
+
+### Takes and checks
+
+- A mistyped check can't be told from a true one. Once a take with that equipment has followed it,
+  a later fault gives no hint about it.
+- Checks can't be moved or inserted. "Logging late" shows what to do instead.
+- A `routine` refit counts as a good check, so no later fault in those markers reaches the takes
+  before it, even if nobody checked them.
+- The checks still worth making go by each move's pick, and ignore a take that it could fall back to.
+  That holds even for a stand-in's take after `use` has chosen another, so a stand-in may leave with
+  their markers unchecked, and their take may later become the pick.
+- A late take gets its move's present cast. Name its cast if the move has been recast since.
+- A correction that both doubts and clears takes of one move may say `falls back to` of a better take
+  than before. The take's number is right.
+
+### The schedule
+
+- It doesn't search for a better order, so a move that won't fit might if you shot in another.
+- It allows no time for recalibrating.
+- `move` and `amend` give no `WON'T FIT` line, even if they leave a move without room. `list` does.
+
+### Names
+
+- Near spellings aren't guessed at. Even an Ana that was pasted with an invisible character is a
+  second person.
+- A few letters don't match across case, so `Işık` and `IŞIK` are two names.
+- No command removes or renames a performer.
+
+### The log
+
+- Only `performer` starts a log, and it does so in any folder that has none. Its answer then begins
+  with `Started a new log in retake.json.`, or the name that `--file` gave. If you didn't expect that,
+  you're in the wrong folder or have mistyped the name. Delete the new file, or later commands will go
+  on using it.
+- Operators who share a log should all name the same file, or a symbolic link to it. A copy, a hard
+  link or a restored backup becomes a separate log, which gives out the same take numbers.
+- Commands that wait for the log may be logged in either order. If the order of a take and a check
+  matters, wait for the first one's answer before you type the second.
+- A save that's reported as failed may have worked. After exit code 3 from a failing disk, look at
+  `show` or `checks` before you log the same thing again.
+- An edit by hand that leaves the log consistent, such as a changed rating or a deleted last take,
+  can't be noticed, and a deleted take's number is given out again. Never delete a check from the file,
+  since later takes would then fall among the wrong checks. Use `amend-check NUMBER void`.
+- Logs from earlier versions open as they are. But a version without `schedule` refuses a log that
+  this one has saved, and a version without `use` refuses one that has a choice in it. So operators who
+  share a log should update together.
 
 ## What is proved
 
@@ -195,7 +354,7 @@ The proofs cover what a command does to the log once it's loaded, and what is wo
 Loading and saving the right contents, and printing the right answer, are only tested (see "What is
 only tested"). The proofs don't rule out a crash.
 
-What a command does to the log:
+These rules are proved of what a command does to the log:
 
 - A take is logged for the move that was named, with the rating given, and with the cast that was
   named or else the planned one. Its place is just after the check that `--after` names, or else
@@ -226,8 +385,8 @@ What a command does to the log:
 - A change is answered only after its save has succeeded, and a command that only prints never writes.
   That includes asking for a day's hours.
 
-What is worked out from the log. It goes by each take's place among the checks, however late the
-take was logged or amended. A good check is a pass, or either kind of refit:
+The next rules are proved of what is worked out from the log. They go by each take's place among the
+checks, however late the take was logged or amended. A good check is a pass, or either kind of refit.
 
 - A take is in doubt exactly when a fault was found in the cameras, or in the markers of someone in
   that take, with no good check of the same equipment between the take and the fault. Logging
@@ -248,7 +407,7 @@ take was logged or amended. A good check is a pass, or either kind of refit:
 - A performer's own list has their markers if failing their next check could reopen any move, even
   after their departure time. It isn't proved, of either list, that every check on it is needed.
 
-The schedule that is worked out, from any starting time:
+These are proved of the schedule that is worked out, from any starting time:
 
 - A scheduled move starts on a whole minute, no earlier than that time, and gets its own minutes or
   else the usual ones. It lies within one stretch, while its whole planned cast is here, and
@@ -269,26 +428,25 @@ A log that was edited by hand is refused, with exit code 3, and left as it is, i
 - a day in `hours` has no stretch, or a time that isn't later than the last;
 - a move's minutes, or the usual ones, aren't from 1 to 600.
 
-An edit that leaves the log consistent, such as a changed rating or a deleted last take, can't be
-noticed, and a deleted take's number is given out again. Never delete a check from the file, since
-later takes would then fall among the wrong checks. Use `amend-check NUMBER void`.
-
 ## What is only tested
 
-- **Reading the command line,** which spellings of a name match, and New Zealand time. The proofs
-  take these as given.
-- **The printed text,** apart from what is proved above of a choice. That includes the doubt,
-  fallbacks and reshoots that a check reports, which shots are on one performer's list, the
-  calibrations shown, how many moves wait for each check, and the warnings about new names and
-  finished moves. It also includes the `chosen` marks, where a passed-over choice is named and that
-  no other is, that the checks still worth making go by the chosen take, the timetable's rows, the
-  time that it starts from, and when the `WON'T FIT` line appears and what it counts. On generated
-  days with four moves and three performers, every command's answer is compared with an independent
+- Reading the command line, matching the spellings of a name, and New Zealand time are only tested.
+  The proofs take them as given.
+- The printed text is only tested, apart from what is proved above of a choice. On generated days
+  with four moves and three performers, every command's answer is compared with an independent
   model's, apart from its spacing. The model replays each day as if every take had been logged on
-  time, and every check for the right performer, and it schedules a minute at a time.
-- **That a new log is announced** by just the run that made it, even if several start at once.
-- **Speed.** A week of 600 moves is scheduled through the built program.
-- **Loading and saving the log:** that a command starts from all that the file holds, and that the
-  file then holds what the command did, whole, even after a power cut or when two operators log at
-  once. The tests cut the power during each kind of change, and run commands at the same time,
-  including a week of 1,200 takes through the built program.
+  time, and every check for the right performer, and it schedules a minute at a time. That covers:
+  - the doubt, fallbacks and reshoots that a check reports, and the calibrations that are shown;
+  - which shots are on one performer's list, and how many moves wait for each check;
+  - the warnings about new names and finished moves;
+  - the `chosen` marks, where a passed-over choice is named and that no other is, and that the checks
+    still worth making go by the chosen take;
+  - the timetable's rows, the time that it starts from, and when the `WON'T FIT` line appears and what
+    it counts.
+- Loading and saving the log are only tested. A command has to start from all that the file holds, in
+  any of its earlier formats, and the file then has to hold what the command did, whole. The tests cut
+  the power during each kind of change, and run commands at the same time, including a week of 1,200
+  takes through the built program.
+- Tests show that a new log is announced by just the run that made it, even if several start at once.
+- Speed is tested by scheduling a week of 600 moves through the built program.
+- A test runs the examples on this page, and compares their answers with those that are shown.
