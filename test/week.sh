@@ -60,7 +60,7 @@ timeout 5 "$PROGRAM" picks > out
 test "$(grep -c '  chosen$' out)" -eq 160
 test "$(grep -c ' $' out)" -eq 0
 
-# Half of those choices are p1's, and each is named once it's lost.
+# Half of those choices are p1's, and each is named once it's passed over.
 timeout 5 "$PROGRAM" refit p1 slipped > out
 test "$(grep -c "'s chosen take . is in doubt.$" out)" -eq 80
 timeout 5 "$PROGRAM" list > out
